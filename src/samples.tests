@@ -1,0 +1,3 @@
+// Sites for the other modules' tests.
+
+pub const serra_json: Str = embed "../examples/serra.json"

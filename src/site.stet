@@ -1,0 +1,55 @@
+// A mast, its antennas and the conditions that an arrangement has to meet.
+
+pub type Metres = Decimal(3)
+pub type Degrees = Decimal(1)
+pub type MetresPerSecond = Decimal(2)
+
+// These ranges are far beyond any real mast. They catch a wrong unit, and keep sums from
+// overflowing.
+pub type Height = Metres where 0 <= it <= 1000
+pub type Extent = Metres where 0 < it <= 30
+pub type Speed = MetresPerSecond where 0 <= it <= 150
+pub type LoadLimit = Int where 0 <= it <= 1_000_000_000_000  // in newton metres
+
+pub type Bearing = Degrees where 0 <= it < 360  // clockwise from north
+pub type Tolerance = Degrees where 0 <= it <= 180
+
+pub data Wind { from: Bearing, speed: Speed }
+
+// An antenna's centre is at its mount's height, and it points the way that its face does.
+pub data Mount { face: Text, bearing: Bearing, height: Height }
+
+pub data Dimensions { length: Extent, width: Extent, depth: Extent }  // The length is vertical.
+pub data Pointing { bearing: Bearing, tolerance: Tolerance }
+
+// Where an antenna is today, as an index into the site's mounts.
+pub type Standing = new | movable(Size) | fixed(Size)
+
+pub data Antenna {
+  name: Text,
+  tenant: Text,
+  dimensions: Dimensions,
+  lowest_height: Height,
+  pointing: Pointing?,  // This is none if any face will do.
+  standing: Standing,
+}
+
+// The least difference in height between two antennas, which are indexes into the site's antennas.
+pub data Separation { first: Size, second: Size, distance: Height }
+
+pub data Site {
+  load_limit: LoadLimit,
+  winds: List<Wind>,
+  mounts: List<Mount>,
+  antennas: List<Antenna>,
+  separations: List<Separation>,
+} where not winds.is_empty()
+
+pub fn Antenna.mount_today(self) -> Size? {
+  match @standing {
+    :new => none
+    :movable(mount) | :fixed(mount) => mount
+  }
+}
+
+pub fn Mount.label(self) -> Text { "{@face} {@height.text().without_trailing_zeros()} m" }

@@ -1,0 +1,67 @@
+import ./samples { serra_json }
+
+// Returns the message with which the example is refused after one edit.
+fn refusal(before: Str, after: Str) -> Text {
+  _ = parse(serra_json.replace(before, after)) catch e { return e.message }
+  "accepted"
+}
+
+test "every field reaches the site" {
+  site = parse(serra_json)
+  expect site.load_limit == 180_000
+  expect site.winds.size == 4 and site.winds[3] == Wind { from: 225, speed: 38 }
+  expect site.mounts.size == 19
+    and site.mounts[18] == Mount { face: "SW", bearing: 240, height: 54 }
+  expect site.antennas.map(antenna => antenna.standing)
+    == [:fixed(6), :movable(4), :movable(18), :movable(8), :new, :new]
+  expect site.antennas[4] == Antenna {
+    name: "Cell-1",
+    tenant: "Sabiá Móvel",
+    dimensions: Dimensions { length: 2, width: 0.35, depth: 0.15 },
+    lowest_height: 30,
+    pointing: Pointing { bearing: 350, tolerance: 30 },
+    standing: :new,
+  }
+
+  expect site.separations.size == 3
+  expect site.separations[1] == Separation { first: 1, second: 4, distance: 8 }
+}
+
+test "a site that contradicts itself is refused" {
+  expect refusal(`"name": "SE"`, `"name": "N"`) == "two faces are named N"
+  expect refusal("54, 60]", "54, 60, 60.0]") == "mount N 60 m is listed twice"
+  expect refusal(`"name": "Pager"`, `"name": "FM"`) == "two antennas are named FM"
+  expect refusal(`"height_m": 48`, `"height_m": 60`) == "TV and FM are on the same mount today"
+  expect refusal(`"height_m": 48`, `"height_m": 49`) == "FM is on a mount that isn't listed"
+  expect refusal(`"today": {"face": "N", "height_m": 60}, `, "")
+    == "TV is fixed, so say where it is today"
+  expect refusal(`["TV", "FM"]`, `["TV", "AM"]`) == "a separation names AM, which isn't an antenna"
+  expect refusal(`["TV", "FM"]`, `["TV", "TV"]`) == "TV can't be separated from itself"
+}
+
+test "a site with no wind is refused, since any load would pass" {
+  expect parse(`{"load_limit_nm": 1, "winds": [], "faces": [], "antennas": []}`) fails InvalidSite {
+    message: "list at least one wind",
+  }
+}
+
+test "a misspelled field is refused, so that no rule is dropped" {
+  expect refusal(`"fixed"`, `"fixd"`).contains("fixd")
+  expect refusal(`"separations"`, `"separation"`).contains("separation")
+}
+
+test "a value that's out of range is refused, by its path" {
+  expect refusal(`"width_m": 0.5`, `"width_m": 500`).contains("antennas[0].width_m")
+  expect refusal(`"width_m": 0.5`, `"width_m": 0`).contains("antennas[0].width_m")
+  expect refusal(`"width_m": 0.5`, `"width_m": 0.5004`).contains("antennas[0].width_m")
+  expect refusal(`"from_deg": 90`, `"from_deg": 360`).contains("winds[1].from_deg")
+  expect refusal(`"distance_m": 10`, `"distance_m": -1`).contains("separations[0].distance_m")
+  expect refusal("Pager", each(" ", `a\nb`, `a\rb`, `\u001b`)).contains("antennas[3].name")
+}
+
+test "damaged input is read or refused, without a panic" (position: u16, new_byte: u8?) {
+  var input = copy serra_json.bytes
+  index = Int(position) % input.size
+  if new_byte is some(byte) { input[index] = byte } else { input.truncate(index) }
+  _ = parse(input) catch _ { return }
+}
