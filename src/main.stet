@@ -1,9 +1,10 @@
 // mast SITE
 //
-// Reads a mast's description, and says what it holds.
+// Reads a mast's description, and says what load the old rule would put on it.
 import cli
 import io
 import system
+import ./legacy
 import ./site_file
 
 // Finds out whether every antenna fits on a mast, and where each should go.
@@ -28,7 +29,11 @@ fn main() -> u8 {
     return report_error(exit_bad_input, "{options.site}: {e.message}")
   }
 
-  io.write_stdout("{site.antennas.size} antennas, {site.mounts.size} mounts\n") catch e {
+  (study, old_arrangement) = (legacy.study_site(site), legacy.old_arrangement(site)) catch e {
+    return report_error(exit_failed, "the Python module failed: {e.reason}")
+  }
+
+  io.write_stdout("Old rule: {study.worst_load(old_arrangement)} N·m\n") catch e {
     return report_error(exit_failed, "the report is incomplete: {e}")
   }
 

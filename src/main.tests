@@ -7,9 +7,9 @@ fn with_site(site: Str, scene: fn()) {
   scenarios.run(main, autostart: false, files: [("site.json", site)], scene)
 }
 
-test "the example is read" with scenarios {
+test "the old rule's load is printed" with scenarios {
   with_site(serra_json, () => {
-    expect run_command("site.json") == CommandResult { stdout: "6 antennas, 19 mounts\n" }
+    expect run_command("site.json") == CommandResult { stdout: "Old rule: 318206 N·m\n" }
   })
 }
 

@@ -10,6 +10,7 @@ pub type Height = Metres where 0 <= it <= 1000
 pub type Extent = Metres where 0 < it <= 30
 pub type Speed = MetresPerSecond where 0 <= it <= 150
 pub type LoadLimit = Int where 0 <= it <= 1_000_000_000_000  // in newton metres
+pub type Leverage = Int where 0 <= it <= 100_000_000_000     // one antenna's load, in newton metres
 
 pub type Bearing = Degrees where 0 <= it < 360  // clockwise from north
 pub type Tolerance = Degrees where 0 <= it <= 180
@@ -44,6 +45,17 @@ pub data Site {
   antennas: List<Antenna>,
   separations: List<Separation>,
 } where not winds.is_empty()
+
+// Each antenna's mount, as an index into the site's mounts, or none if it isn't on the mast.
+pub type Arrangement = List<Size?>
+
+// Says whether the arrangement has an item for each antenna, and names only mounts that exist.
+pub fn Site.can_hold(self, arrangement: Arrangement) -> Bool {
+  arrangement.size == @antennas.size
+    and arrangement.all(place => place is not some(mount) or mount < @mounts.size)
+}
+
+pub fn Site.today(self) -> Arrangement { @antennas.map(antenna => antenna.mount_today()) }
 
 pub fn Antenna.mount_today(self) -> Size? {
   match @standing {

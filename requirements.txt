@@ -1,0 +1,1 @@
+# files: legacy/mast_calc.py
