@@ -1,5 +1,5 @@
 {
-  "load_limit_nm": 180000,
+  "load_limit_nm": 290000,
   "winds": [
     {"from_deg": 0, "speed_ms": 30},
     {"from_deg": 90, "speed_ms": 32},

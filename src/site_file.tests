@@ -8,7 +8,7 @@ fn refusal(before: Str, after: Str) -> Text {
 
 test "every field reaches the site" {
   site = parse(serra_json)
-  expect site.load_limit == 180_000
+  expect site.load_limit == 290_000
   expect site.winds.size == 4 and site.winds[3] == Wind { from: 225, speed: 38 }
   expect site.mounts.size == 19
     and site.mounts[18] == Mount { face: "SW", bearing: 240, height: 54 }
