@@ -29,36 +29,39 @@ pub fn mount_fault(site: Site, antenna: Antenna, mount: Size) -> MountFault? {
   none
 }
 
-pub data Placement { antenna: Size, mount: Size }
-
-// Says why two different antennas can't both have these mounts.
-pub fn pair_fault(site: Site, a: Placement, b: Placement) -> PairFault? {
-  require a.antenna < site.antennas.size and b.antenna < site.antennas.size
-  require a.mount < site.mounts.size and b.mount < site.mounts.size
-  claim (result is none) == are_apart(site, a.antenna, a.mount, b.antenna, b.mount)
-
-  if a.mount == b.mount { return :shared_mount }
-
-  gap: Metres = (site.mounts[a.mount].height - site.mounts[b.mount].height).abs()
-  lengths: Metres =
-    site.antennas[a.antenna].dimensions.length + site.antennas[b.antenna].dimensions.length
-  if gap * 2 < lengths and site.mounts[a.mount].face == site.mounts[b.mount].face {
-    return :overlapping
-  }
-
-  if gap < separation(site, a.antenna, b.antenna) { :too_close } else { none }
+// How far apart two antennas have to be, wherever they go.
+pub data Spacing {
+  lengths: Metres,     // their two lengths together
+  separation: Metres,  // the greatest that's listed for them, in either order, or 0
 }
 
-// Returns the greatest separation that's listed for two antennas, in either order, or 0.
-pub fn separation(site: Site, a: Size, b: Size) -> Metres {
-  var greatest: Metres = 0
+pub fn spacing(site: Site, a: Size, b: Size) -> Spacing {
+  var separation: Metres = 0
   for listed in site.separations {
     if listed.first == a and listed.second == b or listed.first == b and listed.second == a {
-      greatest = max(greatest, listed.distance)
+      separation = max(separation, listed.distance)
     }
   }
 
-  greatest
+  lengths: Metres = site.antennas[a].dimensions.length + site.antennas[b].dimensions.length
+  Spacing { lengths, separation }
+}
+
+// Says why the two antennas can't have these two mounts.
+pub fn Spacing.fault(self, mounts: [Mount], a: Size, b: Size) -> PairFault? {
+  if a == b { return :shared_mount }
+
+  gap: Metres = (mounts[a].height - mounts[b].height).abs()
+  if gap * 2 < @lengths and mounts[a].face == mounts[b].face { return :overlapping }
+  if gap < @separation { :too_close } else { none }
+}
+
+fn pair_fault(site: Site, a: Size, mount_a: Size, b: Size, mount_b: Size) -> PairFault? {
+  require a < site.antennas.size and b < site.antennas.size
+  require mount_a < site.mounts.size and mount_b < site.mounts.size
+  claim (result is none) == are_apart(site, a, mount_a, b, mount_b)
+
+  spacing(site, a, b).fault(site.mounts, mount_a, mount_b)
 }
 
 pub fn breaches(site: Site, arrangement: Arrangement) -> List<Breach> {
@@ -77,8 +80,8 @@ pub fn breaches(site: Site, arrangement: Arrangement) -> List<Breach> {
     }
 
     for other in 0..antenna {
-      earlier = Placement { antenna: other, mount: arrangement[other] else continue }
-      if pair_fault(site, earlier, Placement { antenna, mount }) is some(fault) {
+      other_mount = arrangement[other] else continue
+      if pair_fault(site, other, other_mount, antenna, mount) is some(fault) {
         found.push(:clash(other, antenna, fault))
       }
     }

@@ -1,0 +1,119 @@
+// Small generated sites, and a slow model that tries every arrangement of one. The model is written
+// from the words of SPEC.md and README.md, and calls none of the program's rules.
+import random
+import ./site {
+  Antenna, Arrangement, Dimensions, Leverage, Metres, Mount, Pointing, Separation, Site, Standing,
+  Wind,
+}
+import ./study { Study }
+
+fn metres(count: Int) -> Metres { Metres.units(count * 1000) }
+
+fn draw_antenna(edit rng: random.Rng, index: Size, standing: Standing) -> Antenna {
+  pointing = Pointing { bearing: site.Degrees.units(rng.below(6) * 600), tolerance: 60 }
+  Antenna {
+    name: "a{index}",
+    tenant: "t",
+    dimensions: Dimensions { length: metres(1 + rng.below(3)), width: 1, depth: 1 },
+    lowest_height: metres(if rng.chance(0.5) { 0 } else { rng.below(8) }),
+    pointing: if rng.chance(0.3) { pointing } else { none },
+    standing,
+  }
+}
+
+// The leverages are arbitrary, so the search can't rely on the stand-in's formula. They're often
+// tiny, to make ties.
+pub fn small_study(seed: u64) -> Study {
+  var rng = random.new(seed), mounts = List<Mount>(), antennas = List<Antenna>()
+  for face in 0..3 {
+    for height in rng.sample([0, 2, 3, 4, 6, 8, 9], 1 + rng.below(3)) {
+      mounts.push(Mount {
+        face: "f{face}",
+        bearing: site.Degrees.units(face * 1200),
+        height: metres(height),
+      })
+    }
+  }
+
+  var homes = List.filled_by(mounts.size, mount => mount)
+  rng.shuffle(edit homes)
+  for index in 0..rng.below(6) {
+    standing: Standing = match (homes.pop(), rng.below(8)) {
+      (some(home), 0) => :fixed(home)
+      (some(home), 1..=5) => :movable(home)
+      else => :new
+    }
+
+    antennas.push(draw_antenna(edit rng, index, standing))
+  }
+
+  var separations = List<Separation>()
+  for first in 0..antennas.size {
+    for second in 0..antennas.size {
+      if first != second and rng.chance(0.1) {
+        separations.push(Separation { first, second, distance: metres(rng.below(5)) })
+      }
+    }
+  }
+
+  winds = List.filled(1 + rng.below(3), Wind { from: 0, speed: 1 })
+  scale = if rng.chance(0.5) { 3 } else { 1000 }
+  leverages: List<List<List<Leverage>>> =
+    antennas.map(_ => mounts.map(_ => winds.map(_ => Leverage(rng.below(scale)))))
+  load_limit = rng.below(scale * antennas.size + 1)
+  Study.of(Site { load_limit, winds, mounts, antennas, separations }, leverages)
+    else panic("the table is complete")
+}
+
+fn may_add(site: Site, earlier: [Size], mount: Size) -> Bool {
+  index = earlier.size
+  antenna = site.antennas[index]
+  here = site.mounts[mount]
+  if earlier.has(mount) or here.height < antenna.lowest_height { return false }
+  if antenna.standing is :fixed(home) and home != mount { return false }
+  if antenna.pointing is some(wanted) {
+    clockwise = (here.bearing.units - wanted.bearing.units).floor_mod(3600)
+    if wanted.tolerance.units < clockwise < 3600 - wanted.tolerance.units { return false }
+  }
+
+  for other, other_mount in earlier {
+    there = site.mounts[other_mount]
+    rise = (here.height.units - there.height.units).abs()
+    reach = (antenna.dimensions.length.units + site.antennas[other].dimensions.length.units) / 2
+    if here.face == there.face and rise < reach { return false }
+    for listed in site.separations {
+      pair = [listed.first, listed.second]
+      if pair.has(index) and pair.has(other) and rise < listed.distance.units { return false }
+    }
+  }
+
+  true
+}
+
+// Returns every arrangement that keeps the placement rules, whatever its load.
+pub fn every_arrangement(site: Site) -> List<Arrangement> {
+  var found: List<List<Size>> = [[]]
+  for _ in site.antennas {
+    var longer = List<List<Size>>()
+    for start in found {
+      for mount in 0..site.mounts.size {
+        if may_add(site, start, mount) { longer.push(start + [mount]) }
+      }
+    }
+
+    found = longer
+  }
+
+  found.map(mounts => mounts.map(mount => some(mount)))
+}
+
+pub fn load_and_moves(study: Study, arrangement: Arrangement) -> (Int, Int) {
+  var loads = List.filled(study.site.winds.size, 0), moves = 0
+  for antenna, place in arrangement {
+    mount = place else panic("every antenna is placed")
+    for wind, edit load in loads { load += study.leverages[antenna][mount][wind] }
+    if study.site.antennas[antenna].standing is :movable(home) and home != mount { moves += 1 }
+  }
+
+  (loads.max() else panic("a site has a wind"), moves)
+}
