@@ -12,7 +12,7 @@ pub data Findings {
 }
 
 // The search counts its work instead of timing it, so that a site always gets the same answer.
-pub fn search(study: Study, work: Int) -> Findings {
+pub fn search(study: Study, work: Size) -> Findings {
   problem = Problem(study)
   var searcher = Searcher { problem, work_left: work }
   is_complete = searcher.explore(Partial(problem))

@@ -1,0 +1,74 @@
+// Decides what to tell the owner. The search only proposes, and its answer is checked here.
+import ./rules
+import ./search
+import ./site { Arrangement, Site }
+import ./study { Study, is_within_limit }
+
+pub data Offer {
+  arrangement: Arrangement,
+  is_best: Bool,  // This is false if the search stopped before it had ruled out a better one.
+}
+
+// `lightest` is the least load that was seen among arrangements that keep the placement rules.
+pub type Verdict = fits(Offer) | no_room(lightest: Int?) | undecided(lightest: Int?)
+
+pub fn decide(study: Study, work: Size) -> Verdict {
+  claim if result is :fits(offer) {
+    rules.keeps_rules(study.site, offer.arrangement) and is_within_limit(study, offer.arrangement)
+  }
+
+  // Nobody is sent to hang an antenna on a mount that another has been given.
+  claim if result is :fits(offer) {
+    every a in 0..offer.arrangement.size {
+      every b in 0..a { offer.arrangement[a] != offer.arrangement[b] }
+    }
+  }
+
+  findings = search.search(study, work)
+  if findings.best is some(best) and study.allows(best) {
+    return :fits(Offer { arrangement: best, is_best: findings.is_complete })
+  }
+
+  lightest = findings.best.map(best => study.worst_load(best))
+  if lightest is some(load) and load <= study.site.load_limit {
+    panic("the search proposed an arrangement that breaks a placement rule")
+  }
+
+  if findings.is_complete { :no_room(lightest) } else { :undecided(lightest) }
+}
+
+// An antenna goes to another mount. `from` is none if it's a new antenna.
+pub data Move { antenna: Size, from: Size?, to: Size }
+
+pub fn moves(site: Site, arrangement: Arrangement) -> List<Move> {
+  require site.can_hold(arrangement)
+
+  // Each move starts where its antenna is today, and ends at a different mount, which is its new
+  // one.
+  claim every move in result {
+    move.antenna < site.antennas.size
+      and move.from == site.antennas[move.antenna].mount_today()
+      and arrangement[move.antenna] == some(move.to)
+      and move.from != some(move.to)
+  }
+
+  // No move is left out.
+  claim every antenna in 0..site.antennas.size {
+    if arrangement[antenna] is some(to) and site.antennas[antenna].mount_today() != some(to) {
+      any move in result { move.antenna == antenna }
+    }
+  }
+
+  // Nobody is sent to take down a fixed antenna.
+  claim if rules.keeps_rules(site, arrangement) {
+    every move in result { site.antennas[move.antenna].standing is not :fixed(_) }
+  }
+
+  var found = List<Move>()
+  for antenna, place in arrangement {
+    from = site.antennas[antenna].mount_today()
+    if place is some(to) and from != place { found.push(Move { antenna, from, to }) }
+  }
+
+  found
+}

@@ -1,0 +1,51 @@
+import ./model
+
+fn allowed_scores(study: Study) -> List<(Int, Int)> {
+  model.every_arrangement(study.site)
+    .map(arrangement => model.load_and_moves(study, arrangement))
+    .filter(((load, _)) => load <= study.site.load_limit)
+}
+
+fn expect_truthful(study: Study, verdict: Verdict) {
+  best = allowed_scores(study).min()
+  match verdict {
+    :fits(offer) => {
+      score = model.load_and_moves(study, offer.arrangement)
+      expect model.every_arrangement(study.site).has(offer.arrangement)
+      expect score.0 <= study.site.load_limit
+      if offer.is_best { expect score == best }
+    }
+    :no_room(_) => expect best is none
+    :undecided(_) => {}
+  }
+}
+
+test "with enough work, the verdict is the model's" (first_seed: u32) {
+  for seed in 0..10 {
+    study = model.small_study(u64(first_seed) * 10 + u64(seed))
+    verdict = decide(study, 1_000_000_000)
+    expect verdict is :fits(Offer { is_best: true, .. }) | :no_room(_)
+    expect_truthful(study, verdict)
+  }
+}
+
+test "a search that's cut short never says more than it knows" (seed: u64) {
+  study = model.small_study(seed)
+  for work in 0..60_000 by 1000 { expect_truthful(study, decide(study, work)) }
+}
+
+test "taking down what moves, and then putting it up, gives the offer with no mount shared" (
+  seed: u64,
+) {
+  study = model.small_study(seed)
+  :fits(offer) = decide(study, 1_000_000_000) else return
+  var mast = study.site.today()
+  planned = moves(study.site, offer.arrangement)
+  for move in planned { expect replace(edit mast[move.antenna], none) == move.from }
+  for move in planned {
+    expect not mast.has(move.to)
+    mast[move.antenna] = move.to
+  }
+
+  expect mast == offer.arrangement
+}
