@@ -1,18 +1,31 @@
-// mast SITE
+// mast [--effort N] SITE
 //
-// Reads a mast's description, and says what load the old rule would put on it.
+// Reads a mast's description, and prints the old rule's arrangement beside the lightest one.
 import cli
 import io
 import system
 import ./legacy
+import ./report
 import ./site_file
+import ./verdict { Verdict }
+
+type Effort = Int where 1 <= it <= 1_000_000
+
+const work_per_effort = 100_000_000  // This takes roughly a second.
 
 // Finds out whether every antenna fits on a mast, and where each should go.
 data Options {
-  site: cli.File,  // the mast, its antennas and the winds, in JSON
+  site: cli.File,       // the mast, its antennas and the winds, in JSON
+  effort: Effort = 10,  // how long to search, very roughly in seconds
 }
 
-Options is cli.Cli { site as "SITE" }
+Options is cli.Cli { site as "SITE", effort as "--effort N" }
+
+table exit_code_of(answer: Verdict) -> u8 {
+  :fits(_)      => 0
+  :no_room(_)   => 1
+  :undecided(_) => 3
+}
 
 const exit_bad_input: u8 = 2
 const exit_failed: u8 = 4
@@ -33,9 +46,10 @@ fn main() -> u8 {
     return report_error(exit_failed, "the Python module failed: {e.reason}")
   }
 
-  io.write_stdout("Old rule: {study.worst_load(old_arrangement)} N·m\n") catch e {
+  answer = verdict.decide(study, options.effort * work_per_effort)
+  io.write_stdout(report.report(study, old_arrangement, answer)) catch e {
     return report_error(exit_failed, "the report is incomplete: {e}")
   }
 
-  0
+  exit_code_of(answer)
 }

@@ -7,9 +7,53 @@ fn with_site(site: Str, scene: fn()) {
   scenarios.run(main, autostart: false, files: [("site.json", site)], scene)
 }
 
-test "the old rule's load is printed" with scenarios {
+const serra_report: Str = embed "../examples/serra.txt"
+
+test "the example's report" with scenarios {
   with_site(serra_json, () => {
-    expect run_command("site.json") == CommandResult { stdout: "Old rule: 318206 N·m\n" }
+    expect run_command("site.json") == CommandResult { stdout: serra_report }
+  })
+}
+
+test "the lightest arrangement is offered when it meets the limit exactly" with scenarios {
+  with_site(serra_json.replace("290000", "270766"), () => {
+    expect run_command("site.json").exit_code == 0
+  })
+}
+
+test "nothing is proposed when it's one newton metre over" with scenarios {
+  with_site(serra_json.replace("290000", "270765"), () => {
+    run = run_command("site.json")
+    expect run.exit_code == 1 and run.stdout.starts_with("There is no room.")
+    expect run.stdout.contains("would need a limit of 270766 N·m")
+    expect run.stdout.contains(
+      "Today's arrangement breaks these rules:\n  Its worst load is 8142 N·m"
+    )
+    expect not run.stdout.contains("Proposed") and not run.stdout.contains("Moves")
+  })
+}
+
+test "an antenna that no mount suits is named" with scenarios {
+  too_high = serra_json.replace(`"lowest_height_m": 36`, `"lowest_height_m": 55`)
+  with_site(
+    too_high.replace(`"lowest_height_m": 55, "today"`, `"lowest_height_m": 61, "today"`),
+    () => {
+      run = run_command("site.json")
+      expect run.exit_code == 1
+      expect run.stdout.lines()[1..4] == [
+        "None was found that keeps the placement rules.",
+        "TV is fixed to a mount that's too low or points the wrong way.",
+        "Cell-2 has no mount that's high enough and points the right way.",
+      ]
+    },
+  )
+}
+
+test "an empty mast needs no moves" with scenarios {
+  wind = `{"from_deg": 0, "speed_ms": 30}`
+  with_site(`{"load_limit_nm": 0, "faces": [], "antennas": [], "winds": [` + wind + "]}", () => {
+    run = run_command("site.json")
+    expect run.exit_code == 0 and run.stdout.contains("No moves are needed.")
   })
 }
 

@@ -1,0 +1,17 @@
+import ./legacy
+import ./samples { serra_json }
+import ./site_file
+
+fn serra_report(answer: Verdict) -> Text {
+  site = site_file.parse(serra_json)
+  report(legacy.study_site(site), legacy.old_arrangement(site), answer)
+}
+
+test "a search that stopped early isn't reported as the last word" {
+  offered = serra_report(:fits(verdict.Offer { arrangement: [6, 4, 14, 8, 1, 9], is_best: false }))
+  expect offered.lines()[1].starts_with("The search stopped early")
+
+  undecided = serra_report(:undecided(300_000))
+  expect undecided.starts_with("Undecided.") and undecided.contains("a limit of 300000 N·m")
+  expect not undecided.contains("no room") and not undecided.contains("Proposed")
+}
