@@ -11,7 +11,7 @@ import ./verdict { Verdict }
 
 type Effort = Int where 1 <= it <= 1_000_000
 
-const work_per_effort = 100_000_000  // This takes roughly a second.
+const work_per_effort = 400_000_000  // This takes roughly a second.
 
 // Finds out whether every antenna fits on a mast, and where each should go.
 data Options {

@@ -134,7 +134,7 @@ pub fn Partial.branches(edit self, problem: Problem, cutoff: Int) -> List<Branch
     cells.retain(cell => placed + relaxed.least_cost_with(row, cell) < cutoff)
   }
 
-  row = @rows.find_min_by(cells => cells.size) else panic("an antenna is waiting")
+  row = @most_urgent_row(problem, relaxed)
   @rows[row]
     .map(cell => Branch {
       antenna: @waiting[row],
@@ -142,6 +142,28 @@ pub fn Partial.branches(edit self, problem: Problem, cutoff: Int) -> List<Branch
       bound: placed + relaxed.least_cost_with(row, cell),
     })
     .sorted_by(branch => branch.bound)
+}
+
+// Settling the clashes in the relaxed assignment is what raises the bound. So after any antenna
+// that has no choice, this takes one that clashes there, and then the one with the fewest mounts.
+fn Partial.most_urgent_row(self, problem: Problem, relaxed: Assignment) -> Size {
+  urgencies = List.filled_by(@waiting.size, row => {
+    choices = @rows[row].size
+    (choices <= 1, @has_clash(problem, relaxed, row), -choices)
+  })
+
+  urgencies.find_max_by(urgency => urgency) else panic("an antenna is waiting")
+}
+
+fn Partial.has_clash(self, problem: Problem, relaxed: Assignment, row: Size) -> Bool {
+  mounts = problem.study.site.mounts
+  for other_row, other in @waiting {
+    spacing = problem.spacings[@waiting[row]][other]
+    fault = spacing.fault(mounts, relaxed.columns[row], relaxed.columns[other_row])
+    if other_row != row and fault is not none { return true }
+  }
+
+  false
 }
 
 // Roughly how many operations `branches`, or a round of `tune`, takes.

@@ -1,4 +1,5 @@
 // Looks for the arrangement with the least load, and then the fewest moves, by branch and bound.
+import random
 import ./partial { Partial, Problem }
 import ./site { Arrangement }
 import ./study { Study }
@@ -14,12 +15,23 @@ pub data Findings {
 // The search counts its work instead of timing it, so that a site always gets the same answer.
 pub fn search(study: Study, work: Size) -> Findings {
   problem = Problem(study)
+  empty = Partial(problem)
   var searcher = Searcher { problem, work_left: work }
-  is_complete = searcher.explore(Partial(problem))
+
+  // The limit is ignored at first, since an arrangement that's too heavy can still be improved.
+  if searcher.explore(empty, work / 4) {
+    return Findings { best: searcher.best, is_complete: true }
+  }
+
+  searcher.improve(empty, work / 2)
+  searcher.cutoff = min(searcher.cutoff, problem.least_score(study.site.load_limit + 1))
+  is_complete = searcher.explore(empty, searcher.work_left)
   Findings { best: searcher.best, is_complete }
 }
 
 const tuning_rounds = 30
+const largest_group = 14
+const groups_without_gain = 1000
 
 type Searcher {
   problem: read Problem,
@@ -28,15 +40,16 @@ type Searcher {
   cutoff: Int = Int.max_value(),  // Only a lower score than this is of interest.
 }
 
-// Tries every way to finish `start` that could score below the cutoff. Returns false if the work
-// ran out first.
-fn Searcher.explore(edit self, take start: Partial) -> Bool {
+// Tries every way to finish `start` that could score below the cutoff. Returns false if that
+// would take more than the allowed work.
+fn Searcher.explore(edit self, take start: Partial, allowance: Int) -> Bool {
+  stop_at = @work_left - allowance
   @work_left -= tuning_rounds * start.work(@problem)
   start.tune(@problem, tuning_rounds)
-  @descend(start)
+  @descend(start, stop_at)
 }
 
-fn Searcher.descend(edit self, take partial: Partial) -> Bool {
+fn Searcher.descend(edit self, take partial: Partial, stop_at: Int) -> Bool {
   if partial.final_score() is some(score) {
     if score < @cutoff {
       @best = partial.arrangement
@@ -46,14 +59,46 @@ fn Searcher.descend(edit self, take partial: Partial) -> Bool {
     return true
   }
 
-  if @work_left <= 0 { return false }
+  if @work_left <= stop_at { return false }
   @work_left -= partial.work(@problem)
   for branch in partial.branches(@problem, @cutoff) {
     if branch.bound >= @cutoff { break }
     var next = copy partial
     next.place(@problem, branch.antenna, branch.mount)
-    if not @descend(next) { return false }
+    if not @descend(next, stop_at) { return false }
   }
 
   true
+}
+
+// On a large site, a depth-first search never gets back to its early choices. This revisits them,
+// by placing a small group of antennas afresh while the rest stay as in the best arrangement.
+fn Searcher.improve(edit self, empty: Partial, allowance: Int) {
+  stop_at = @work_left - allowance
+  var rng = random.new(1), misses = 0
+  while @work_left > stop_at and misses < groups_without_gain {
+    best = @best else return
+    group = choose_group(@problem.study, best, edit rng)
+    var rest = copy empty
+    @work_left -= empty.work(@problem)
+    for antenna, place in best {
+      if place is some(mount) and not group.has(antenna) { rest.place(@problem, antenna, mount) }
+    }
+
+    score_before = @cutoff
+    _ = @explore(rest, 200 * rest.work(@problem))
+    misses = if @cutoff < score_before { 0 } else { misses + 1 }
+  }
+}
+
+// Chooses antennas that are mostly near one another in height, as those get in each other's way.
+fn choose_group(study: Study, arrangement: Arrangement, edit rng: random.Rng) -> List<Size> {
+  heights = arrangement.filter_map(place => study.site.mounts[try place].height.units)
+  centre = rng.choice(heights) else return []
+  spread = 1 + rng.below(1 + (heights.max() else centre) - (heights.min() else centre))
+  distances = heights.map(height => (height - centre).abs() + rng.below(spread))
+  var group = List.filled_by(heights.size, antenna => Size(antenna))
+  group.sort_by(antenna => distances[antenna])
+  group.truncate(rng.between(2, largest_group))
+  group
 }

@@ -11,3 +11,17 @@ test "the search finds the least load, and then the fewest moves" (seed: u64) {
     == valid.map(arrangement => model.load_and_moves(study, arrangement)).min()
   if findings.best is some(best) { expect valid.has(best) }
 }
+
+test "placing groups afresh takes the worst arrangement of a small site to the best" (seed: u64) {
+  study = model.small_study(seed)
+  valid = model.every_arrangement(study.site)
+  worst = valid.max_by(arrangement => model.load_and_moves(study, arrangement)) else return
+  problem = Problem(study)
+  var searcher = Searcher { problem, work_left: ample_work, best: worst }
+  searcher.improve(Partial(problem), 1_000_000)
+
+  improved = searcher.best else panic("it began with one")
+  expect valid.has(improved)
+  expect model.load_and_moves(study, improved)
+    == valid.map(arrangement => model.load_and_moves(study, arrangement)).min()
+}

@@ -31,7 +31,7 @@ test "with enough work, the verdict is the model's" (first_seed: u32) {
 
 test "a search that's cut short never says more than it knows" (seed: u64) {
   study = model.small_study(seed)
-  for work in 0..60_000 by 1000 { expect_truthful(study, decide(study, work)) }
+  for work in 0..120_000 by 2000 { expect_truthful(study, decide(study, work)) }
 }
 
 test "taking down what moves, and then putting it up, gives the offer with no mount shared" (
