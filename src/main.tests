@@ -1,5 +1,7 @@
 // These tests run the real main on a simulated machine.
+import glue
 import server/scenarios { CommandResult, run_command }
+import ./legacy { Legacy }
 import ./samples { serra_json }
 
 // Runs a test's commands on a machine that has this text in site.json.
@@ -63,5 +65,15 @@ test "a missing or invalid site exits with 2" with scenarios {
       == CommandResult { exit_code: 2, stderr: "mast: \"x\": no such file or folder\n" }
     expect run_command("site.json")
       == CommandResult { exit_code: 2, stderr: "mast: site.json: two antennas are named FM\n" }
+  })
+}
+
+test "nothing is reported if the Python module fails" with scenarios {
+  Legacy.leverages.answer_next(:failed(glue.LibraryError { message: "division by zero" }))
+  with_site(serra_json, () => {
+    expect run_command("site.json") == CommandResult {
+      exit_code: 4,
+      stderr: "mast: the Python module failed: division by zero\n",
+    }
   })
 }

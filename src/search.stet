@@ -15,17 +15,18 @@ pub data Findings {
 // The search counts its work instead of timing it, so that a site always gets the same answer.
 pub fn search(study: Study, work: Size) -> Findings {
   problem = Problem(study)
-  empty = Partial(problem)
-  var searcher = Searcher { problem, work_left: work }
+  var searcher = Searcher { problem, work_left: work }, empty = Partial(problem)
+  searcher.tune(edit empty)
 
   // The limit is ignored at first, since an arrangement that's too heavy can still be improved.
-  if searcher.explore(empty, work / 4) {
+  // On a very large site, placing each antenna once takes more than this pass's usual share.
+  one_descent = study.site.antennas.size * empty.work(problem) / 2
+  if searcher.explore(empty, min(max(work / 4, one_descent), searcher.work_left)) {
     return Findings { best: searcher.best, is_complete: true }
   }
 
-  searcher.improve(empty, work / 2)
-  searcher.cutoff = min(searcher.cutoff, problem.least_score(study.site.load_limit + 1))
-  is_complete = searcher.explore(empty, searcher.work_left)
+  searcher.improve(empty, searcher.work_left * 2 / 3)
+  is_complete = searcher.explore_within_limit(empty)
   Findings { best: searcher.best, is_complete }
 }
 
@@ -40,13 +41,21 @@ type Searcher {
   cutoff: Int = Int.max_value(),  // Only a lower score than this is of interest.
 }
 
+fn Searcher.tune(edit self, edit partial: Partial) {
+  @work_left -= tuning_rounds * partial.work(@problem)
+  partial.tune(@problem, tuning_rounds)
+}
+
 // Tries every way to finish `start` that could score below the cutoff. Returns false if that
 // would take more than the allowed work.
 fn Searcher.explore(edit self, take start: Partial, allowance: Int) -> Bool {
-  stop_at = @work_left - allowance
-  @work_left -= tuning_rounds * start.work(@problem)
-  start.tune(@problem, tuning_rounds)
-  @descend(start, stop_at)
+  @descend(start, @work_left - allowance)
+}
+
+// Spends the remaining work on arrangements within the load limit, which can rule out a lot more.
+fn Searcher.explore_within_limit(edit self, start: Partial) -> Bool {
+  @cutoff = min(@cutoff, @problem.least_score(@problem.study.site.load_limit + 1))
+  @explore(start, @work_left)
 }
 
 fn Searcher.descend(edit self, take partial: Partial, stop_at: Int) -> Bool {
@@ -85,6 +94,7 @@ fn Searcher.improve(edit self, empty: Partial, allowance: Int) {
       if place is some(mount) and not group.has(antenna) { rest.place(@problem, antenna, mount) }
     }
 
+    @tune(edit rest)
     score_before = @cutoff
     _ = @explore(rest, 200 * rest.work(@problem))
     misses = if @cutoff < score_before { 0 } else { misses + 1 }

@@ -25,3 +25,19 @@ test "placing groups afresh takes the worst arrangement of a small site to the b
   expect model.load_and_moves(study, improved)
     == valid.map(arrangement => model.load_and_moves(study, arrangement)).min()
 }
+
+// A small site is settled before the last pass, so this runs that pass by itself.
+test "the last pass finds an arrangement that's exactly at the limit, and none above" (seed: u64) {
+  drawn = model.small_study(seed)
+  valid = model.every_arrangement(drawn.site)
+  least = valid.map(arrangement => model.load_and_moves(drawn, arrangement)).min() else return
+  for load_limit in max(least.0 - 1, 0)..=least.0 {
+    study = Study.of(site.Site { ..drawn.site, load_limit }, drawn.leverages)
+      else panic("only the limit changed")
+    problem = Problem(study)
+    var searcher = Searcher { problem, work_left: ample_work }
+    expect searcher.explore_within_limit(Partial(problem))
+    expect searcher.best.map(best => model.load_and_moves(study, best))
+      == if load_limit == least.0 { least } else { none }
+  }
+}
