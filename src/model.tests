@@ -48,10 +48,15 @@ pub fn small_study(seed: u64) -> Study {
   }
 
   var separations = List<Separation>()
+  density = if rng.chance(0.4) { 0.7 } else { 0.1 }  // A high one makes stacks.
   for first in 0..antennas.size {
     for second in 0..antennas.size {
-      if first != second and rng.chance(0.1) {
-        separations.push(Separation { first, second, distance: metres(rng.below(5)) })
+      if first != second and rng.chance(density) {
+        separations.push(Separation {
+          first,
+          second,
+          distance: metres(rng.below(if density > 0.5 { 4 } else { 5 })),
+        })
       }
     }
   }

@@ -6,15 +6,20 @@
 import ./assignment { Assignment, Cell }
 import ./rules { Spacing }
 import ./site { Arrangement }
+import ./stacks { Stack }
 import ./study { Study }
 
 // What stays the same throughout a search.
-pub type Problem { pub readonly study: read Study, spacings: List<List<Spacing>> }
+pub type Problem {
+  pub readonly study: read Study,
+  spacings: List<List<Spacing>>,
+  stacks: List<Stack>,
+}
 
 pub fn Problem.new(study: Study) -> Problem {
   count = study.site.antennas.size
   spacings = List.filled_by(count, a => List.filled_by(count, b => rules.spacing(study.site, a, b)))
-  Problem { study, spacings }
+  Problem { study, stacks: stacks.find_stacks(spacings), spacings }
 }
 
 // One newton metre counts for more than moving every antenna.
@@ -129,19 +134,44 @@ pub data Branch { antenna: Size, mount: Size, bound: Int }
 // and returns all that it has left, with the most promising first.
 pub fn Partial.branches(edit self, problem: Problem, cutoff: Int) -> List<Branch> {
   relaxed = @relax(problem) else return []
-  placed = average(@totals, @weights)
+  bounds = @cell_bounds(problem, relaxed) else return []
   for row, edit cells in @rows {
-    cells.retain(cell => placed + relaxed.least_cost_with(row, cell) < cutoff)
+    var kept = List<Cell>()
+    for index, cell in cells {
+      if bounds[row][index] < cutoff { kept.push(cell) }
+    }
+
+    cells = kept
   }
 
   row = @most_urgent_row(problem, relaxed)
-  @rows[row]
-    .map(cell => Branch {
-      antenna: @waiting[row],
-      mount: cell.column,
-      bound: placed + relaxed.least_cost_with(row, cell),
+  kept_bounds = bounds[row].filter(bound => bound < cutoff)
+  List
+    .filled_by(kept_bounds.size, index => {
+      Branch { antenna: @waiting[row], mount: @rows[row][index].column, bound: kept_bounds[index] }
     })
     .sorted_by(branch => branch.bound)
+}
+
+// Returns, for each cell of each row, a score that every arrangement that uses it has to reach.
+// Returns none if a stack no longer fits.
+fn Partial.cell_bounds(self, problem: Problem, relaxed: Assignment) -> List<List<Int>>? {
+  placed = average(@totals, @weights)
+  var bounds = List.filled_by(@rows.size, row => {
+    @rows[row].map(cell => placed + relaxed.least_cost_with(row, cell))
+  })
+
+  if problem.stacks.is_empty() { return bounds }
+
+  banded = stacks.in_bands(problem.stacks, problem.study.site.mounts, @waiting, @rows)
+  stacked = try assignment.cheapest(banded.rows, banded.column_count)
+  for row, cells in banded.rows {
+    for index, cell in cells {
+      bounds[row][index] = max(bounds[row][index], placed + stacked.least_cost_with(row, cell))
+    }
+  }
+
+  bounds
 }
 
 // Settling the clashes in the relaxed assignment is what raises the bound. So after any antenna
