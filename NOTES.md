@@ -22,3 +22,18 @@
 5. An arrangement is offered only if it stays within the load limit for every listed wind.
 6. The owner is told that there's no room only if there really is none.
 7. The listed moves turn today's mast into the offered arrangement.
+
+## Other rules
+- The old rule takes the antennas in the file's order, and of equally high mounts takes the first
+  that's listed. An antenna for which it has no mount is shown as `-`, and adds no load.
+- The old rule's arrangement and today's are always printed, each with the rules that it breaks.
+  Neither is an offer.
+- A fixed antenna has to meet the rules too. If it's too low, points the wrong way or is too close to
+  another fixed one, there's no room.
+- A limit, a height, a tolerance or a separation may be met exactly.
+- If a pair of antennas has several separations, the greatest counts.
+- Installing a new antenna is listed with the moves, but doesn't count as one in a tie.
+- Everything that moves comes down before anything goes up, so antennas can trade mounts.
+- When nothing is offered, the report gives the lightest load that was found, but not its arrangement.
+- A site is refused if it repeats an antenna's name, a face's name or a mount, or has two antennas on
+  one mount today.
