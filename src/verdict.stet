@@ -59,6 +59,11 @@ pub fn moves(site: Site, arrangement: Arrangement) -> List<Move> {
     }
   }
 
+  // No antenna is listed twice.
+  claim every later in 0..result.size {
+    every earlier in 0..later { result[earlier].antenna < result[later].antenna }
+  }
+
   // Nobody is sent to take down a fixed antenna.
   claim if rules.keeps_rules(site, arrangement) {
     every move in result { site.antennas[move.antenna].standing is not :fixed(_) }
