@@ -51,7 +51,7 @@ pub fn Partial.new(problem: Problem) -> Partial {
     rows: site.antennas.map(antenna => {
       List
         .filled_by(site.mounts.size, mount => Cell { column: mount, cost: 0 })
-        .filter(cell => rules.mount_fault(site, antenna, cell.column) is none)
+        .filter(cell => rules.is_suitable(site, antenna, cell.column))
     }),
   }
 
@@ -73,7 +73,7 @@ pub fn Partial.place(edit self, problem: Problem, antenna: Size, mount: Size) {
   problem.add_scores(edit @totals, antenna, mount)
   for row, other in @waiting {
     spacing = problem.spacings[antenna][other]
-    @rows[row].retain(cell => spacing.fault(problem.study.site.mounts, mount, cell.column) is none)
+    @rows[row].retain(cell => spacing.allows(problem.study.site.mounts, mount, cell.column))
   }
 }
 
@@ -189,8 +189,8 @@ fn Partial.has_clash(self, problem: Problem, relaxed: Assignment, row: Size) -> 
   mounts = problem.study.site.mounts
   for other_row, other in @waiting {
     spacing = problem.spacings[@waiting[row]][other]
-    fault = spacing.fault(mounts, relaxed.columns[row], relaxed.columns[other_row])
-    if other_row != row and fault is not none { return true }
+    is_allowed = spacing.allows(mounts, relaxed.columns[row], relaxed.columns[other_row])
+    if other_row != row and not is_allowed { return true }
   }
 
   false

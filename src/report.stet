@@ -72,8 +72,8 @@ fn lightest_line(lightest: Int?) -> Text {
 fn unmountable_lines(site: Site) -> Text {
   var lines = ""
   for antenna in site.antennas {
-    faults = List.filled_by(site.mounts.size, mount => rules.mount_fault(site, antenna, mount))
-    if faults.has(none) { continue }
+    suitable = List.filled_by(site.mounts.size, mount => rules.is_suitable(site, antenna, mount))
+    if suitable.has(true) { continue }
     lines += if antenna.standing is :fixed(_) {
       "{antenna.name} is fixed to a mount that's too low or points the wrong way.\n"
     } else {

@@ -1,5 +1,4 @@
 import ./samples { serra_json }
-import ./site { Separation }
 import ./site_file
 
 fn serra() -> Site { site_file.parse(serra_json) }
@@ -19,7 +18,20 @@ test "each rule is reported by itself" {
   expect breaches_with(serra(), 2, 2) == [:unsuitable(2, :misaimed)]
   expect breaches_with(serra(), 3, 14) == [:clash(2, 3, :shared_mount)]
   expect breaches_with(serra(), 1, 12) == [:clash(0, 1, :too_close)]
-  expect breaches_with(Site { ..serra(), separations: [] }, 0, 5) == [:unsuitable(0, :moved)]
+
+  var relaxed = Site { ..serra(), separations: [] }
+  relaxed.antennas[0].lowest_height = 54
+  expect breaches_with(relaxed, 0, 5) == [:unsuitable(0, :moved)]
+}
+
+test "one broken rule doesn't hide another" {
+  expect breaches_with(Site { ..serra(), separations: [] }, 0, 5)
+    == [:unsuitable(0, :moved), :unsuitable(0, :too_low)]
+  expect breaches_with(serra(), 2, 7) == [:unsuitable(2, :too_low), :unsuitable(2, :misaimed)]
+
+  var site = serra()
+  site.antennas[0].dimensions.length = 10
+  expect breaches_with(site, 1, 5) == [:clash(0, 1, :overlapping), :clash(0, 1, :too_close)]
 }
 
 test "the greatest of a pair's separations counts, and may be met exactly" {
