@@ -17,6 +17,13 @@ const bad_answer = "it crashed, or gave an answer that doesn't fit the site"
 
 // Has the old module work out every leverage that the site could have.
 pub fn study_site(site: Site) -> Study {
+  claim if succeeds { result.site == site }
+  claim if succeeds {
+    any Legacy.leverages(asked) returned answer {
+      asked == site and answer is :ok(leverages) and result.leverages == leverages
+    }
+  }
+
   match Legacy.leverages(site) {
     :ok(leverages) => Study.of(site, leverages) else fail LegacyFailure { reason: bad_answer }
     :failed(e) => fail LegacyFailure { reason: e.message }
@@ -27,6 +34,11 @@ pub fn study_site(site: Site) -> Study {
 // Returns the old rule's arrangement, in which each antenna gets the highest free mount.
 pub fn old_arrangement(site: Site) -> Arrangement {
   claim if succeeds { site.can_hold(result) }
+  claim if succeeds {
+    any Legacy.highest_free(asked) returned answer {
+      asked == site and answer is :ok(arrangement) and result == arrangement
+    }
+  }
 
   match Legacy.highest_free(site) {
     :ok(arrangement) if site.can_hold(arrangement) => arrangement

@@ -36,6 +36,11 @@ fn report_error(exit_code: u8, message: Str) -> u8 {
 }
 
 fn main() -> u8 {
+  // The site that's judged is the one in the file.
+  claim before verdict.decide(study, _) {
+    any io.read(_, _) returned source { site_file.is_site_in(source, study.site) }
+  }
+
   options = cli.read<Options>("mast") catch e { return cli.report(e) }
   source = io.read(options.site.path()) catch e { return report_error(exit_bad_input, "{e}") }
   site = site_file.parse(source) catch e {

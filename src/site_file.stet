@@ -39,7 +39,21 @@ data AntennaEntry {
 pub data InvalidSite { message: Text }
 
 pub fn parse(source: [u8]) -> Site {
+  claim if succeeds { is_site_in(source, result) }
+
+  // A file isn't refused unless something is wrong with it.
+  claim every entry: SiteEntry {
+    if says(source, entry) and is_consistent(entry) { succeeds }
+  }
+
   entry = json.decode_strict<SiteEntry>(source) catch e { fail InvalidSite { message: "{e}" } }
+  read_site(entry)
+}
+
+fn read_site(entry: SiteEntry) -> Site {
+  claim succeeds == is_consistent(entry)
+  claim if succeeds { describes(entry, result) }
+
   winds = entry.winds.map(wind => Wind { from: wind.from_deg, speed: wind.speed_ms })
   if winds.is_empty() { fail InvalidSite { message: "list at least one wind" } }
 
@@ -52,6 +66,9 @@ pub fn parse(source: [u8]) -> Site {
 }
 
 fn read_mounts(faces: [FaceEntry]) -> List<Mount> {
+  claim succeeds == are_distinct_faces(faces)
+  claim if succeeds { result == listed_mounts(faces) }
+
   var mounts = List<Mount>()
   for index, face in faces {
     if faces[..index].any(earlier => earlier.name == face.name) {
@@ -72,6 +89,9 @@ fn read_mounts(faces: [FaceEntry]) -> List<Mount> {
 }
 
 fn read_antennas(entries: [AntennaEntry], mounts: [Mount]) -> List<Antenna> {
+  claim succeeds == are_consistent_antennas(entries, mounts)
+  claim if succeeds { describe_antennas(entries, result, mounts) }
+
   var antennas = List<Antenna>()
   for entry in entries {
     antenna = Antenna {
@@ -128,4 +148,104 @@ fn read_separation(entry: SeparationEntry, antennas: [Antenna]) -> Separation {
 fn find_antenna(name: Str, antennas: [Antenna]) -> Size {
   antennas.find_where(antenna => antenna.name == name)
     else fail InvalidSite { message: "a separation names {name}, which isn't an antenna" }
+}
+
+// The rest says what a file means, for the claims. It's kept apart from the code on purpose.
+
+// The site has all that the file says, and nothing else.
+pub spec fn is_site_in(source: [u8], site: Site) -> Bool {
+  any entry: SiteEntry {
+    says(source, entry) and is_consistent(entry) and describes(entry, site)
+  }
+}
+
+// A byte-order mark at the start is ignored.
+spec fn says(source: [u8], entry: SiteEntry) -> Bool {
+  is_utf8(json.unmarked(source)) and json.means_strictly(json.unmarked(source), entry)
+}
+
+spec fn describes(entry: SiteEntry, site: Site) -> Bool {
+  site.load_limit == entry.load_limit_nm
+    and site.winds.size == entry.winds.size
+    and (every i, wind in site.winds {
+      wind.from == entry.winds[i].from_deg and wind.speed == entry.winds[i].speed_ms
+    })
+    and site.mounts == listed_mounts(entry.faces)
+    and describe_antennas(entry.antennas, site.antennas, site.mounts)
+    and site.separations.size == entry.separations.size
+    and every i, separation in site.separations {
+      describes_separation(entry.separations[i], separation, site.antennas)
+    }
+}
+
+spec fn listed_mounts(faces: [FaceEntry]) -> [Mount] { faces.flat_map(face => mounts_on(face)) }
+
+spec fn mounts_on(face: FaceEntry) -> [Mount] {
+  face.mounts_m.map(height => Mount { face: face.name, bearing: face.bearing_deg, height })
+}
+
+spec fn describe_antennas(entries: [AntennaEntry], antennas: [Antenna], mounts: [Mount]) -> Bool {
+  antennas.size == entries.size
+    and every i, antenna in antennas { describes_antenna(entries[i], antenna, mounts) }
+}
+
+spec fn describes_antenna(entry: AntennaEntry, antenna: Antenna, mounts: [Mount]) -> Bool {
+  antenna.name == entry.name
+    and antenna.tenant == entry.tenant
+    and antenna.dimensions.length == entry.length_m
+    and antenna.dimensions.width == entry.width_m
+    and antenna.dimensions.depth == entry.depth_m
+    and antenna.lowest_height == entry.lowest_height_m
+    and antenna.pointing?.bearing == entry.points?.bearing_deg
+    and antenna.pointing?.tolerance == entry.points?.within_deg
+    and entry.fixed == (antenna.standing is :fixed(_))
+    and match antenna.standing {
+      :new => entry.today is none
+      :movable(index) | :fixed(index) => {
+        entry.today is some(today) and mounts.get(index) is some(mount) and names(today, mount)
+      }
+    }
+}
+
+spec fn names(entry: MountEntry, mount: Mount) -> Bool {
+  mount.face == entry.face and mount.height == entry.height_m
+}
+
+spec fn describes_separation(
+  entry: SeparationEntry,
+  separation: Separation,
+  antennas: [Antenna],
+) -> Bool {
+  separation.distance == entry.distance_m
+    and antennas.get(separation.first)?.name == entry.between.0
+    and antennas.get(separation.second)?.name == entry.between.1
+}
+
+// Every name stands for just one thing, and the file doesn't contradict itself.
+spec fn is_consistent(entry: SiteEntry) -> Bool {
+  not entry.winds.is_empty()
+    and are_distinct_faces(entry.faces)
+    and are_consistent_antennas(entry.antennas, listed_mounts(entry.faces))
+    and every separation in entry.separations {
+      (first, second) = separation.between
+      first != second
+        and (any antenna in entry.antennas { antenna.name == first })
+        and (any antenna in entry.antennas { antenna.name == second })
+    }
+}
+
+spec fn are_distinct_faces(faces: [FaceEntry]) -> Bool {
+  faces.all_distinct(face => face.name)
+    and every face in faces { face.mounts_m.all_distinct(height => height) }
+}
+
+spec fn are_consistent_antennas(entries: [AntennaEntry], mounts: [Mount]) -> Bool {
+  entries.all_distinct(entry => entry.name) and every i, entry in entries {
+    if entry.today is some(today) {
+      (any mount in mounts { names(today, mount) })
+        and every earlier in 0..i { entries[earlier].today != today }
+    } else {
+      not entry.fixed
+    }
+  }
 }

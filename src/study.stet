@@ -13,6 +13,9 @@ fn is_complete(site: Site, leverages: [List<List<Leverage>>]) -> Bool {
 
 // Returns none unless there's exactly one leverage for each antenna, mount and wind.
 pub fn Study.of(take site: Site, take leverages: List<List<List<Leverage>>>) -> Study? {
+  claim (result is not none) == is_complete(site, leverages)
+  claim if result is some(study) { study.site == site and study.leverages == leverages }
+
   if is_complete(site, leverages) { Study { site, leverages } } else { none }
 }
 
