@@ -41,6 +41,21 @@ fn main() -> u8 {
     any io.read(_, _) returned source { site_file.is_site_in(source, study.site) }
   }
 
+  // The report and the exit code give the verdict on that site.
+  claim before report.report(study, old_arrangement, answer) {
+    verdict.decide(study, _) returned answer
+      and legacy.old_arrangement(study.site) returned old_arrangement
+  }
+
+  claim before io.write_stdout(text) {
+    any report.report returned written { text == written }
+  }
+
+  claim every verdict.decide returned answer {
+    result == exit_failed
+      or (result == 0) == (answer is :fits(_)) and (result == 1) == (answer is :no_room(_))
+  }
+
   options = cli.read<Options>("mast") catch e { return cli.report(e) }
   source = io.read(options.site.path()) catch e { return report_error(exit_bad_input, "{e}") }
   site = site_file.parse(source) catch e {

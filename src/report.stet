@@ -2,12 +2,46 @@
 import unicode { Align }
 import ./rules { Breach }
 import ./site { Arrangement, Site }
-import ./study { Study }
-import ./verdict { Verdict }
+import ./study { Study, total_leverage, worst_leverage }
+import ./verdict { Move, Verdict }
 
 data Column { title: Text, arrangement: Arrangement }
 
+const todays_subject = "Today's arrangement"
+const old_subject = "The old rule's arrangement, which is only for comparison,"
+
 pub fn report(study: Study, old_arrangement: Arrangement, answer: Verdict) -> Text {
+  // Each part is made from the arrangement that its title names.
+  claim before mount_rows(site, columns) {
+    site == study.site and are_columns(columns, site, old_arrangement, answer)
+  }
+
+  claim before load_rows(shown, columns) {
+    shown == study and are_columns(columns, study.site, old_arrangement, answer)
+  }
+
+  claim before move_lines(site, moves) {
+    site == study.site
+      and answer is :fits(offer)
+      and verdict.moves(site, offer.arrangement) returned moves
+  }
+
+  claim before faults_section(shown, subject, arrangement, breaches) {
+    shown == study
+      and (subject == todays_subject and arrangement == study.site.today()
+        or subject == old_subject and arrangement == old_arrangement)
+      and every breach: Breach {
+        breaches.has(breach)
+          == (rules.is_real(study.site, arrangement, breach)
+            and not (subject == todays_subject and breach is :unplaced(_)))
+      }
+  }
+
+  // It opens with the verdict.
+  claim any headline(shown, said) returned opening {
+    shown == study and said == answer and result.starts_with(opening)
+  }
+
   site = study.site
   var columns: List<Column> = [
     Column { title: "Today", arrangement: site.today() },
@@ -18,27 +52,52 @@ pub fn report(study: Study, old_arrangement: Arrangement, answer: Verdict) -> Te
   }
 
   var sections: List<Text> = [
-    headline(study, answer),
-    mounts_table(site, columns),
-    loads_table(study, columns),
+    unicode.format_table(mount_rows(site, columns), []),
+    unicode.format_table(load_rows(study, columns), [Align.left, :right, :right, :right]),
   ]
   if answer is :fits(offer) { sections.push(moves_section(site, offer.arrangement)) }
 
   // A new antenna isn't meant to have a mount today.
   today = rules.breaches(site, site.today()).filter(breach => breach is not :unplaced(_))
-  sections.push(faults_section(study, "Today's arrangement", site.today(), today))
+  sections.push(faults_section(study, todays_subject, site.today(), today))
   sections.push(
-    faults_section(
-      study,
-      "The old rule's arrangement, which is only for comparison,",
-      old_arrangement,
-      rules.breaches(site, old_arrangement),
-    )
+    faults_section(study, old_subject, old_arrangement, rules.breaches(site, old_arrangement))
   )
-  sections.join("\n")
+  headline(study, answer) + "\n" + sections.join("\n")
+}
+
+spec fn are_columns(
+  columns: [Column],
+  site: Site,
+  old_arrangement: Arrangement,
+  answer: Verdict,
+) -> Bool {
+  columns.size == (if answer is :fits(_) { 3 } else { 2 })
+    and columns[0].title == "Today"
+    and columns[0].arrangement.size == site.antennas.size
+    and (every i, antenna in site.antennas { columns[0].arrangement[i] == antenna.mount_today() })
+    and columns[1].title == "Old rule"
+    and columns[1].arrangement == old_arrangement
+    and if answer is :fits(offer) {
+      columns[2].title == "Proposed" and columns[2].arrangement == offer.arrangement
+    }
 }
 
 fn headline(study: Study, answer: Verdict) -> Text {
+  claim result.starts_with(match answer {
+    :fits(_) => "There is room."
+    :no_room(_) => "There is no room."
+    :undecided(_) => "Undecided."
+  })
+
+  claim if answer is :fits(offer) {
+    result.ends_with("No arrangement is lighter.\n") == offer.is_best
+  }
+
+  claim before lightest_line(shown) {
+    answer is :no_room(lightest) | :undecided(lightest) and shown == lightest
+  }
+
   limit = "the limit of {study.site.load_limit} N·m"
   match answer {
     :fits(offer) => {
@@ -65,6 +124,8 @@ fn headline(study: Study, answer: Verdict) -> Text {
 }
 
 fn lightest_line(lightest: Int?) -> Text {
+  claim if lightest is some(load) { result.ends_with("a limit of {load} N·m.\n") }
+
   load = lightest else return "None was found that keeps the placement rules.\n"
   "The lightest one found that keeps the placement rules would need a limit of {load} N·m.\n"
 }
@@ -84,7 +145,21 @@ fn unmountable_lines(site: Site) -> Text {
   lines
 }
 
-fn mounts_table(site: Site, columns: [Column]) -> Text {
+fn mount_rows(site: Site, columns: [Column]) -> List<List<Text>> {
+  require columns.all(column => site.can_hold(column.arrangement))
+  claim result.size == 1 + site.antennas.size
+  claim every row in result { row.size == 2 + columns.size }
+  claim every c, column in columns { result[0][2 + c] == column.title }
+
+  // An antenna's row has its name, and under each title its mount in that arrangement.
+  claim every a, antenna in site.antennas {
+    row = result[1 + a]
+    row[0].starts_with(antenna.name) and row[1] == antenna.tenant and every c, column in columns {
+      row[2 + c]
+        == if column.arrangement[a] is some(mount) { site.mounts[mount].label() } else { "-" }
+    }
+  }
+
   headings: List<Text> = ["Antenna", "Tenant"]
   var rows: List<List<Text>> = [headings + columns.map(column => column.title)]
   for index, antenna in site.antennas {
@@ -97,11 +172,27 @@ fn mounts_table(site: Site, columns: [Column]) -> Text {
     rows.push(row)
   }
 
-  unicode.format_table(rows, [])
+  rows
 }
 
 // Loads have no thousands separator, since a comma marks the decimals in Brazil.
-fn loads_table(study: Study, columns: [Column]) -> Text {
+fn load_rows(study: Study, columns: [Column]) -> List<List<Text>> {
+  require columns.all(column => study.site.can_hold(column.arrangement))
+  claim result.size == study.site.winds.size + 2
+  claim every row in result { row.size == 1 + columns.size }
+  claim every c, column in columns { result[0][1 + c] == column.title }
+
+  // Under each title is that arrangement's load in each wind, and then the greatest of those.
+  claim every w in 0..study.site.winds.size {
+    every c, column in columns {
+      result[1 + w][1 + c] == signed_decimal(total_leverage(study, column.arrangement, w))
+    }
+  }
+
+  claim every c, column in columns {
+    result[result.size - 1][1 + c] == signed_decimal(worst_leverage(study, column.arrangement))
+  }
+
   var rows: List<List<Text>> = [loads_row("Load in N·m", columns, column => column.title)]
   for index, wind in study.site.winds {
     from = wind.from.text().without_trailing_zeros()
@@ -111,10 +202,12 @@ fn loads_table(study: Study, columns: [Column]) -> Text {
   }
 
   rows.push(loads_row("Worst", columns, column => "{study.worst_load(column.arrangement)}"))
-  unicode.format_table(rows, [Align.left, Align.right, Align.right, Align.right])
+  rows
 }
 
 fn loads_row(title: Str, columns: [Column], cell: fn(Column) -> Text) -> List<Text> {
+  claim result.size == 1 + columns.size
+
   var row: List<Text> = [title]
   for column in columns { row.push(cell(column)) }
   row
@@ -126,18 +219,37 @@ fn moves_section(site: Site, arrangement: Arrangement) -> Text {
   moves = verdict.moves(site, arrangement)
   if moves.is_empty() { return "No moves are needed.\n" }
 
-  var text = "Moves (take down all that move before putting any up):\n"
-  for move in moves {
+  "Moves (take down all that move before putting any up):\n" + move_lines(site, moves).join("")
+}
+
+fn move_lines(site: Site, moves: [Move]) -> List<Text> {
+  require moves.all(move => {
+    move.antenna < site.antennas.size
+      and move.to < site.mounts.size
+      and (move.from is not some(from) or from < site.mounts.size)
+  })
+
+  claim result.size == moves.size
+  claim every i, move in moves {
+    result[i].ends_with(" {site.mounts[move.to].label()}.\n")
+      and result[i].starts_with(
+        if move.from is some(from) {
+          "  Move {site.antennas[move.antenna].name} from {site.mounts[from].label()} to"
+        } else {
+          "  Install {site.antennas[move.antenna].name} at"
+        }
+      )
+  }
+
+  moves.map(move => {
     name = site.antennas[move.antenna].name
     to = site.mounts[move.to].label()
-    text += if move.from is some(from) {
+    if move.from is some(from) {
       "  Move {name} from {site.mounts[from].label()} to {to}.\n"
     } else {
       "  Install {name} at {to}.\n"
     }
-  }
-
-  text
+  })
 }
 
 fn faults_section(

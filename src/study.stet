@@ -36,6 +36,7 @@ pub fn Study.worst_load(self, arrangement: Arrangement) -> Int {
   require @site.can_hold(arrangement)
   claim every wind in 0..@site.winds.size { total_leverage(self, arrangement, wind) <= result }
   claim any wind in 0..@site.winds.size { total_leverage(self, arrangement, wind) == result }
+  claim result == worst_leverage(self, arrangement)
 
   var worst = @load(arrangement, 0)
   for wind in 1..@site.winds.size { worst = max(worst, @load(arrangement, wind)) }
@@ -57,7 +58,25 @@ pub spec fn is_within_limit(study: Study, arrangement: [Size?]) -> Bool {
   }
 }
 
-spec fn total_leverage(study: Study, arrangement: [Size?], wind: Int) -> Int {
+// The load in the worst wind.
+pub spec fn worst_leverage(study: Study, arrangement: [Size?]) -> Int {
+  opaque
+
+  claim every wind in 0..study.site.winds.size {
+    total_leverage(study, arrangement, wind) <= result
+  }
+
+  claim any wind in 0..study.site.winds.size { total_leverage(study, arrangement, wind) == result }
+
+  var worst = total_leverage(study, arrangement, 0)
+  for wind in 1..study.site.winds.size {
+    worst = max(worst, total_leverage(study, arrangement, wind))
+  }
+
+  worst
+}
+
+pub spec fn total_leverage(study: Study, arrangement: [Size?], wind: Int) -> Int {
   range_list(0, arrangement.size).sum(antenna => leverage_of(study, arrangement, antenna, wind))
 }
 
