@@ -4,12 +4,11 @@
 It reads the printed report back, and checks it by its own arithmetic.
 """
 import itertools
-import json
 import math
-import os
 import random
 import re
-import subprocess
+
+import expected
 
 
 def make_site(antenna_count, levels):
@@ -46,11 +45,10 @@ def make_site(antenna_count, levels):
 
 
 def run(site):
-    with open("site.json", "w") as file:
-        json.dump(site, file)
-    done = subprocess.run([os.environ["PROGRAM"], "site.json"], capture_output=True, encoding="utf-8")
-    assert done.stderr == "", done.stderr
-    return done.returncode, done.stdout
+    """Returns the exit code and the report, whose tables and broken rules have been checked."""
+    code, report = expected.run(site)
+    expected.Mast(site).check_report(code, report)
+    return code, report
 
 
 def load_in(wind, antenna, bearing, height):
