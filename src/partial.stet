@@ -15,6 +15,7 @@ pub type Problem {
   spacings: List<List<Spacing>>,
   stacks: List<Stack>,
 }
+  claim every stack in @stacks { stacks.is_stack(stack, @spacings) }
 
 pub fn Problem.new(study: Study) -> Problem {
   count = study.site.antennas.size
