@@ -5,7 +5,7 @@
 // The least such average, if spacing is ignored, is an assignment problem.
 import ./assignment { Assignment, Cell }
 import ./rules { Spacing }
-import ./site { Arrangement }
+import ./site { Antenna, Arrangement, Site }
 import ./stacks { Stack }
 import ./study { Study }
 
@@ -16,8 +16,14 @@ pub type Problem {
   stacks: List<Stack>,
 }
   claim every stack in @stacks { stacks.is_stack(stack, @spacings) }
+  claim @spacings.size == @study.site.antennas.size and every a, row in @spacings {
+    row.size == @spacings.size
+      and every b, needed in row { rules.is_spacing(@study.site, a, b, needed) }
+  }
 
 pub fn Problem.new(study: Study) -> Problem {
+  claim result.study == study
+
   count = study.site.antennas.size
   spacings = List.filled_by(count, a => List.filled_by(count, b => rules.spacing(study.site, a, b)))
   Problem { study, stacks: stacks.find_stacks(spacings), spacings }
@@ -43,39 +49,82 @@ pub type Partial {
 
 // Returns a mast with nothing placed.
 pub fn Partial.new(problem: Problem) -> Partial {
+  claim result.is_lawful(problem.study.site) and result.can_become_any(problem.study.site)
+
   site = problem.study.site
   var partial = Partial {
     arrangement: List.filled(site.antennas.size, none),
     totals: List.filled(site.winds.size, 0),
     weights: [],
     waiting: List.filled_by(site.antennas.size, antenna => antenna),
-    rows: site.antennas.map(antenna => {
-      List
-        .filled_by(site.mounts.size, mount => Cell { column: mount, cost: 0 })
-        .filter(cell => rules.is_suitable(site, antenna, cell.column))
-    }),
+    rows: site.antennas.map(antenna => suitable_cells(site, antenna)),
   }
 
   partial.set_weights(problem, List.filled(site.winds.size, 1))
   partial
 }
 
+fn suitable_cells(site: Site, antenna: Antenna) -> List<Cell> {
+  claim every cell in result {
+    cell.column < site.mounts.size and rules.suits(antenna, cell.column, site.mounts[cell.column])
+  }
+
+  claim every index, mount in site.mounts {
+    if rules.suits(antenna, index, mount) { has_column(result, index) }
+  }
+
+  var cells = List<Cell>()
+  for mount in 0..site.mounts.size {
+    if rules.is_suitable(site, antenna, mount) { cells.push(Cell { column: mount, cost: 0 }) }
+  }
+
+  cells
+}
+
 // Returns the score, once every antenna is placed.
 pub fn Partial.final_score(self) -> Int? {
+  claim every site: Site {
+    if result is not none and @is_lawful(site) { rules.keeps_rules(site, @arrangement) }
+  }
+
   if @waiting.is_empty() { @totals.max() } else { none }
 }
 
 // Places a waiting antenna, and takes away from the others the mounts that would clash with it.
 pub fn Partial.place(edit self, problem: Problem, antenna: Size, mount: Size) {
+  proved require @is_lawful(problem.study.site) and @has_choice(antenna, mount)
+  claim @is_lawful(problem.study.site)
+  claim @arrangement == (old @arrangement).with_item_at(antenna, some(mount))
+
+  // No arrangement that has the antenna on that mount is lost.
+  claim every rival: Arrangement {
+    if (old self).can_become(problem.study.site, rival) and rival[antenna] == some(mount) {
+      @can_become(problem.study.site, rival)
+    }
+  }
+
   index = @waiting.find(antenna) else panic("an antenna is placed only once")
   _ = @waiting.remove(index)
   _ = @rows.remove(index)
   @arrangement[antenna] = mount
   problem.add_scores(edit @totals, antenna, mount)
-  for row, other in @waiting {
-    spacing = problem.spacings[antenna][other]
-    @rows[row].retain(cell => spacing.allows(problem.study.site.mounts, mount, cell.column))
-  }
+  for row, other in @waiting { problem.drop_clashes(antenna, mount, other, edit @rows[row]) }
+}
+
+// Takes away from another antenna's cells those that would clash with this antenna's mount.
+inline fn Problem.drop_clashes(
+  self,
+  antenna: Size,
+  mount: Size,
+  other: Size,
+  edit cells: List<Cell>,
+) {
+  proved require mount < @study.site.mounts.size
+  proved require every cell in cells { cell.column < @study.site.mounts.size }
+  claim are_clear_of(@study.site, antenna, mount, other, old cells, cells)
+
+  spacing = @spacings[antenna][other]
+  cells.retain(cell => spacing.allows(@study.site.mounts, mount, cell.column))
 }
 
 // Rounding down keeps a sum of averages a lower bound.
@@ -86,6 +135,8 @@ fn average(scores: [Int], weights: [Int]) -> Int {
 }
 
 fn Partial.set_weights(edit self, problem: Problem, take weights: List<Int>) {
+  claim @has_same_choices(old self)
+
   var scores = List.filled(weights.size, 0)
   for row, antenna in @waiting {
     for edit cell in @rows[row] {
@@ -105,6 +156,8 @@ fn Partial.relax(self, problem: Problem) -> Assignment? {
 // Raises the bound, by adding weight in each round to the wind that's worst for the assignment
 // that the last round chose. It keeps the best weights that it saw.
 pub fn Partial.tune(edit self, problem: Problem, rounds: Size) {
+  claim @has_same_choices(old self)
+
   var counts = List.filled(@weights.size, 0), best_weights = copy @weights, best_bound = 0
   for _ in 0..rounds {
     relaxed = @relax(problem) else return
@@ -134,6 +187,10 @@ pub data Branch { antenna: Size, mount: Size, bound: Int }
 // Drops the mounts that can't lead to a score below `cutoff`. Then it chooses a waiting antenna,
 // and returns all that it has left, with the most promising first.
 pub fn Partial.branches(edit self, problem: Problem, cutoff: Int) -> List<Branch> {
+  proved require @is_lawful(problem.study.site)
+  claim @is_lawful(problem.study.site)
+  claim every branch in result { @has_choice(branch.antenna, branch.mount) }
+
   relaxed = @relax(problem) else return []
   bounds = @cell_bounds(problem, relaxed) else return []
   for row, edit cells in @rows {
@@ -200,4 +257,94 @@ fn Partial.has_clash(self, problem: Problem, relaxed: Assignment, row: Size) -> 
 // Roughly how many operations `branches`, or a round of `tune`, takes.
 pub fn Partial.work(self, problem: Problem) -> Int {
   (@waiting.size + 1) * (@waiting.size + @weights.size) * problem.study.site.mounts.size + 500
+}
+
+// The rest is for the claims.
+
+// The placed antennas keep the rules, and so would a waiting one on any mount that it has left.
+pub spec fn Partial.is_lawful(self, site: Site) -> Bool {
+  @arrangement.size == site.antennas.size
+    and @rows.size == @waiting.size
+    and @waiting.all_distinct(antenna => antenna)
+    and (every antenna, place in @arrangement {
+      if place is some(mount) {
+        may_have(site, @arrangement, antenna, mount)
+      } else {
+        @waiting.has(antenna)
+      }
+    })
+    and every row, antenna in @waiting {
+      antenna < @arrangement.size
+        and @arrangement[antenna] is none
+        and every cell in @rows[row] { may_have(site, @arrangement, antenna, cell.column) }
+    }
+}
+
+spec fn may_have(site: Site, arrangement: [Size?], antenna: Size, mount: Size) -> Bool {
+  antenna < site.antennas.size
+    and mount < site.mounts.size
+    and rules.suits(site.antennas[antenna], mount, site.mounts[mount])
+    and every other in 0..min(arrangement.size, site.antennas.size) {
+      if other != antenna and arrangement[other] is some(there) {
+        rules.are_apart(site, other, there, antenna, mount)
+      }
+    }
+}
+
+pub spec fn Partial.has_choice(self, antenna: Size, mount: Size) -> Bool {
+  any row in 0..min(@waiting.size, @rows.size) {
+    @waiting[row] == antenna and has_column(@rows[row], mount)
+  }
+}
+
+spec fn has_column(cells: [Cell], column: Size) -> Bool {
+  any cell in cells { cell.column == column }
+}
+
+// The rival keeps the rules, and placing the waiting antennas on mounts that they have left gives
+// it.
+pub spec fn Partial.can_become(self, site: Site, rival: [Size?]) -> Bool {
+  rules.keeps_rules(site, rival)
+    and rival.size == @arrangement.size
+    and @rows.size == @waiting.size
+    and (every antenna, place in @arrangement { place is none or rival[antenna] == place })
+    and every row, antenna in @waiting {
+      antenna < rival.size and rival[antenna] is some(mount) and has_column(@rows[row], mount)
+    }
+}
+
+// Nothing has been placed or ruled out yet.
+pub spec fn Partial.can_become_any(self, site: Site) -> Bool {
+  (every place in @arrangement { place is none }) and every rival: Arrangement {
+    if rules.keeps_rules(site, rival) { @can_become(site, rival) }
+  }
+}
+
+// Only the weights and the costs differ.
+pub spec fn Partial.has_same_choices(self, other: Partial) -> Bool {
+  @arrangement == other.arrangement
+    and @totals == other.totals
+    and @waiting == other.waiting
+    and @rows.size == other.rows.size
+    and every row, cells in @rows {
+      cells.size == other.rows[row].size
+        and every index, cell in cells { cell.column == other.rows[row][index].column }
+    }
+}
+
+// `kept` has just those of the other antenna's cells that are far enough from this antenna's mount.
+spec fn are_clear_of(
+  site: Site,
+  antenna: Size,
+  mount: Size,
+  other: Size,
+  cells: [Cell],
+  kept: [Cell],
+) -> Bool {
+  (every cell in kept {
+    cells.has(cell) and rules.are_apart(site, antenna, mount, other, cell.column)
+  })
+    and every cell in cells {
+      if rules.are_apart(site, antenna, mount, other, cell.column) { kept.has(cell) }
+    }
 }

@@ -1,6 +1,7 @@
 // Looks for the arrangement with the least load, and then the fewest moves, by branch and bound.
 import random
 import ./partial { Partial, Problem }
+import ./rules
 import ./site { Arrangement }
 import ./study { Study }
 
@@ -14,6 +15,8 @@ pub data Findings {
 
 // The search counts its work instead of timing it, so that a site always gets the same answer.
 pub fn search(study: Study, work: Size) -> Findings {
+  claim if result.best is some(best) { rules.keeps_rules(study.site, best) }
+
   problem = Problem(study)
   var searcher = Searcher { problem, work_left: work }, empty = Partial(problem)
   searcher.tune(edit empty)
@@ -40,8 +43,11 @@ type Searcher {
   best: Arrangement? = none,
   cutoff: Int = Int.max_value(),  // Only a lower score than this is of interest.
 }
+  claim if @best is some(best) { rules.keeps_rules(@problem.study.site, best) }
 
 fn Searcher.tune(edit self, edit partial: Partial) {
+  claim partial.has_same_choices(old partial)
+
   @work_left -= tuning_rounds * partial.work(@problem)
   partial.tune(@problem, tuning_rounds)
 }
@@ -49,16 +55,23 @@ fn Searcher.tune(edit self, edit partial: Partial) {
 // Tries every way to finish `start` that could score below the cutoff. Returns false if that
 // would take more than the allowed work.
 fn Searcher.explore(edit self, take start: Partial, allowance: Int) -> Bool {
+  proved require start.is_lawful(@problem.study.site)
+
   @descend(start, @work_left - allowance)
 }
 
 // Spends the remaining work on arrangements within the load limit, which can rule out a lot more.
 fn Searcher.explore_within_limit(edit self, start: Partial) -> Bool {
+  proved require start.is_lawful(@problem.study.site)
+
   @cutoff = min(@cutoff, @problem.least_score(@problem.study.site.load_limit + 1))
   @explore(start, @work_left)
 }
 
 fn Searcher.descend(edit self, take partial: Partial, stop_at: Int) -> Bool {
+  proved require partial.is_lawful(@problem.study.site)
+  claim @problem == old @problem
+
   if partial.final_score() is some(score) {
     if score < @cutoff {
       @best = partial.arrangement
@@ -83,6 +96,9 @@ fn Searcher.descend(edit self, take partial: Partial, stop_at: Int) -> Bool {
 // On a large site, a depth-first search never gets back to its early choices. This revisits them,
 // by placing a small group of antennas afresh while the rest stay as in the best arrangement.
 fn Searcher.improve(edit self, empty: Partial, allowance: Int) {
+  proved require empty.is_lawful(@problem.study.site) and empty.can_become_any(@problem.study.site)
+  claim @problem == old @problem
+
   stop_at = @work_left - allowance
   var rng = random.new(1), misses = 0
   while @work_left > stop_at and misses < groups_without_gain {
@@ -91,6 +107,9 @@ fn Searcher.improve(edit self, empty: Partial, allowance: Int) {
     var rest = copy empty
     @work_left -= empty.work(@problem)
     for antenna, place in best {
+      invariant rest.is_lawful(@problem.study.site) and rest.can_become(@problem.study.site, best)
+      invariant every later in antenna..best.size { rest.arrangement[later] is none }
+
       if place is some(mount) and not group.has(antenna) { rest.place(@problem, antenna, mount) }
     }
 

@@ -2,7 +2,7 @@
 import ./rules
 import ./search
 import ./site { Arrangement, Site }
-import ./study { Study, is_within_limit }
+import ./study { Study, is_within_limit, worst_leverage }
 
 pub data Offer {
   arrangement: Arrangement,
@@ -21,6 +21,14 @@ pub fn decide(study: Study, work: Size) -> Verdict {
   claim if result is :fits(offer) {
     every a in 0..offer.arrangement.size {
       every b in 0..a { offer.arrangement[a] != offer.arrangement[b] }
+    }
+  }
+
+  // The limit that's said to be needed is more than today's, and is just enough for some
+  // arrangement.
+  claim if result is :no_room(some(load)) | :undecided(some(load)) {
+    load > study.site.load_limit and any arrangement: Arrangement {
+      rules.keeps_rules(study.site, arrangement) and worst_leverage(study, arrangement) == load
     }
   }
 
