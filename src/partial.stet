@@ -5,6 +5,7 @@
 // The least such average, if spacing is ignored, is an assignment problem.
 import ./assignment { Assignment, Cell }
 import ./rules { Spacing }
+import ./score { antenna_scores, is_sum, score_of, wind_scores }
 import ./site { Antenna, Arrangement, Site }
 import ./stacks { Stack }
 import ./study { Study }
@@ -33,6 +34,9 @@ pub fn Problem.new(study: Study) -> Problem {
 pub fn Problem.least_score(self, load: Int) -> Int { load * (@study.site.antennas.size + 1) }
 
 fn Problem.add_scores(self, edit totals: [Int], antenna: Size, mount: Size) {
+  proved require totals.size == @study.site.winds.size
+  claim is_sum(totals, old totals, antenna_scores(@study, antenna, mount))
+
   is_move = @study.site.antennas[antenna].mount_today() is some(today) and today != mount
   for wind, leverage in @study.leverages[antenna][mount] {
     totals[wind] += @least_score(leverage) + if is_move { 1 } else { 0 }
@@ -49,7 +53,7 @@ pub type Partial {
 
 // Returns a mast with nothing placed.
 pub fn Partial.new(problem: Problem) -> Partial {
-  claim result.is_lawful(problem.study.site) and result.can_become_any(problem.study.site)
+  claim result.is_sound(problem.study) and result.can_become_any(problem.study.site)
 
   site = problem.study.site
   var partial = Partial {
@@ -83,8 +87,14 @@ fn suitable_cells(site: Site, antenna: Antenna) -> List<Cell> {
 
 // Returns the score, once every antenna is placed.
 pub fn Partial.final_score(self) -> Int? {
-  claim every site: Site {
-    if result is not none and @is_lawful(site) { rules.keeps_rules(site, @arrangement) }
+  claim every study: Study {
+    if result is some(found) and @is_sound(study) {
+      rules.keeps_rules(study.site, @arrangement)
+        and found == score_of(study, @arrangement)
+        and every rival: Arrangement {
+          if @can_become(study.site, rival) { rival == @arrangement }
+        }
+    }
   }
 
   if @waiting.is_empty() { @totals.max() } else { none }
@@ -92,8 +102,8 @@ pub fn Partial.final_score(self) -> Int? {
 
 // Places a waiting antenna, and takes away from the others the mounts that would clash with it.
 pub fn Partial.place(edit self, problem: Problem, antenna: Size, mount: Size) {
-  proved require @is_lawful(problem.study.site) and @has_choice(antenna, mount)
-  claim @is_lawful(problem.study.site)
+  proved require @is_sound(problem.study) and @has_choice(antenna, mount)
+  claim @is_sound(problem.study)
   claim @arrangement == (old @arrangement).with_item_at(antenna, some(mount))
 
   // No arrangement that has the antenna on that mount is lost.
@@ -106,6 +116,7 @@ pub fn Partial.place(edit self, problem: Problem, antenna: Size, mount: Size) {
   index = @waiting.find(antenna) else panic("an antenna is placed only once")
   _ = @waiting.remove(index)
   _ = @rows.remove(index)
+  proof score.placing_adds(problem.study, @arrangement, antenna, mount)
   @arrangement[antenna] = mount
   problem.add_scores(edit @totals, antenna, mount)
   for row, other in @waiting { problem.drop_clashes(antenna, mount, other, edit @rows[row]) }
@@ -135,7 +146,8 @@ fn average(scores: [Int], weights: [Int]) -> Int {
 }
 
 fn Partial.set_weights(edit self, problem: Problem, take weights: List<Int>) {
-  claim @has_same_choices(old self)
+  proved require weights.size == problem.study.site.winds.size
+  claim @has_same_choices(old self) and @weights == weights
 
   var scores = List.filled(weights.size, 0)
   for row, antenna in @waiting {
@@ -156,7 +168,8 @@ fn Partial.relax(self, problem: Problem) -> Assignment? {
 // Raises the bound, by adding weight in each round to the wind that's worst for the assignment
 // that the last round chose. It keeps the best weights that it saw.
 pub fn Partial.tune(edit self, problem: Problem, rounds: Size) {
-  claim @has_same_choices(old self)
+  proved require @is_sound(problem.study)
+  claim @is_sound(problem.study) and @has_same_choices(old self)
 
   var counts = List.filled(@weights.size, 0), best_weights = copy @weights, best_bound = 0
   for _ in 0..rounds {
@@ -187,8 +200,8 @@ pub data Branch { antenna: Size, mount: Size, bound: Int }
 // Drops the mounts that can't lead to a score below `cutoff`. Then it chooses a waiting antenna,
 // and returns all that it has left, with the most promising first.
 pub fn Partial.branches(edit self, problem: Problem, cutoff: Int) -> List<Branch> {
-  proved require @is_lawful(problem.study.site)
-  claim @is_lawful(problem.study.site)
+  proved require @is_sound(problem.study)
+  claim @is_sound(problem.study)
   claim every branch in result { @has_choice(branch.antenna, branch.mount) }
 
   relaxed = @relax(problem) else return []
@@ -261,8 +274,14 @@ pub fn Partial.work(self, problem: Problem) -> Int {
 
 // The rest is for the claims.
 
+pub spec fn Partial.is_sound(self, study: Study) -> Bool {
+  @is_lawful(study.site)
+    and @totals == wind_scores(study, @arrangement)
+    and @weights.size == study.site.winds.size
+}
+
 // The placed antennas keep the rules, and so would a waiting one on any mount that it has left.
-pub spec fn Partial.is_lawful(self, site: Site) -> Bool {
+spec fn Partial.is_lawful(self, site: Site) -> Bool {
   @arrangement.size == site.antennas.size
     and @rows.size == @waiting.size
     and @waiting.all_distinct(antenna => antenna)

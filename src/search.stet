@@ -46,7 +46,8 @@ type Searcher {
   claim if @best is some(best) { rules.keeps_rules(@problem.study.site, best) }
 
 fn Searcher.tune(edit self, edit partial: Partial) {
-  claim partial.has_same_choices(old partial)
+  proved require partial.is_sound(@problem.study)
+  claim partial.is_sound(@problem.study) and partial.has_same_choices(old partial)
 
   @work_left -= tuning_rounds * partial.work(@problem)
   partial.tune(@problem, tuning_rounds)
@@ -55,21 +56,21 @@ fn Searcher.tune(edit self, edit partial: Partial) {
 // Tries every way to finish `start` that could score below the cutoff. Returns false if that
 // would take more than the allowed work.
 fn Searcher.explore(edit self, take start: Partial, allowance: Int) -> Bool {
-  proved require start.is_lawful(@problem.study.site)
+  proved require start.is_sound(@problem.study)
 
   @descend(start, @work_left - allowance)
 }
 
 // Spends the remaining work on arrangements within the load limit, which can rule out a lot more.
 fn Searcher.explore_within_limit(edit self, start: Partial) -> Bool {
-  proved require start.is_lawful(@problem.study.site)
+  proved require start.is_sound(@problem.study)
 
   @cutoff = min(@cutoff, @problem.least_score(@problem.study.site.load_limit + 1))
   @explore(start, @work_left)
 }
 
 fn Searcher.descend(edit self, take partial: Partial, stop_at: Int) -> Bool {
-  proved require partial.is_lawful(@problem.study.site)
+  proved require partial.is_sound(@problem.study)
   claim @problem == old @problem
 
   if partial.final_score() is some(score) {
@@ -96,7 +97,7 @@ fn Searcher.descend(edit self, take partial: Partial, stop_at: Int) -> Bool {
 // On a large site, a depth-first search never gets back to its early choices. This revisits them,
 // by placing a small group of antennas afresh while the rest stay as in the best arrangement.
 fn Searcher.improve(edit self, empty: Partial, allowance: Int) {
-  proved require empty.is_lawful(@problem.study.site) and empty.can_become_any(@problem.study.site)
+  proved require empty.is_sound(@problem.study) and empty.can_become_any(@problem.study.site)
   claim @problem == old @problem
 
   stop_at = @work_left - allowance
@@ -107,7 +108,7 @@ fn Searcher.improve(edit self, empty: Partial, allowance: Int) {
     var rest = copy empty
     @work_left -= empty.work(@problem)
     for antenna, place in best {
-      invariant rest.is_lawful(@problem.study.site) and rest.can_become(@problem.study.site, best)
+      invariant rest.is_sound(@problem.study) and rest.can_become(@problem.study.site, best)
       invariant every later in antenna..best.size { rest.arrangement[later] is none }
 
       if place is some(mount) and not group.has(antenna) { rest.place(@problem, antenna, mount) }
