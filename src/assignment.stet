@@ -32,15 +32,19 @@ pub spec fn is_assignment(rows: [List<Cell>], picks: [Cell]) -> Bool {
 
 pub spec fn total_cost(picks: [Cell]) -> Int { picks.sum(cell => cell.cost) }
 
-// Each row lists the cells that it may use. Returns none if the rows can't all have a column.
-pub fn cheapest(rows: [List<Cell>], column_count: Size) -> Assignment? {
-  // If there's any assignment, one is found, and its bounds are never too high.
-  claim every picks: List<Cell> {
+// If there's any assignment, one was found, and its bounds are never too high.
+pub spec fn is_fair(answer: Assignment?, rows: [List<Cell>]) -> Bool {
+  every picks: List<Cell> {
     if is_assignment(rows, picks) {
-      result is some(found)
+      answer is some(found)
         and every row, cell in picks { found.bound(row, cell) <= total_cost(picks) }
     }
   }
+}
+
+// Each row lists the cells that it may use. Returns none if the rows can't all have a column.
+pub fn cheapest(rows: [List<Cell>], column_count: Size) -> Assignment? {
+  claim is_fair(result, rows)
 
   var matching = Matching {
     owners: List.filled(column_count, none),

@@ -3,9 +3,11 @@
 // A score orders arrangements by their worst load, and then by their number of moves. It's the
 // greatest of one sum for each wind, so a weighted average of those sums is never more than it.
 // The least such average, if spacing is ignored, is an assignment problem.
-import ./assignment { Assignment, Cell }
+part proofs/partial
+
+import ./assignment { Assignment, Cell, is_assignment, total_cost }
 import ./rules { Spacing }
-import ./score { antenna_scores, is_sum, score_of, wind_scores }
+import ./score { antenna_scores, are_weights, is_sum, score_of, weighted, wind_scores }
 import ./site { Antenna, Arrangement, Site }
 import ./stacks { Stack }
 import ./study { Study }
@@ -140,14 +142,23 @@ inline fn Problem.drop_clashes(
 
 // Rounding down keeps a sum of averages a lower bound.
 fn average(scores: [Int], weights: [Int]) -> Int {
+  proved require are_weights(weights) and every score in scores { score >= 0 }
+  claim result * weights.sum() <= weighted(scores, weights)
+
   var total = 0
-  for wind, score in scores { total += score * weights[wind] }
+  for wind, score in scores {
+    invariant total >= 0 and total == weighted(scores[..wind], weights)
+
+    total += score * weights[wind]
+  }
+
   total / weights.sum()
 }
 
 fn Partial.set_weights(edit self, problem: Problem, take weights: List<Int>) {
-  proved require weights.size == problem.study.site.winds.size
-  claim @has_same_choices(old self) and @weights == weights
+  proved require weights.size == problem.study.site.winds.size and are_weights(weights)
+  proved require @rows.size == @waiting.size
+  claim @has_same_choices(old self) and @is_weighted(problem.study)
 
   var scores = List.filled(weights.size, 0)
   for row, antenna in @waiting {
@@ -162,6 +173,8 @@ fn Partial.set_weights(edit self, problem: Problem, take weights: List<Int>) {
 }
 
 fn Partial.relax(self, problem: Problem) -> Assignment? {
+  claim assignment.is_fair(result, @rows)
+
   assignment.cheapest(@rows, problem.study.site.mounts.size)
 }
 
@@ -227,15 +240,52 @@ pub fn Partial.branches(edit self, problem: Problem, cutoff: Int) -> List<Branch
 // Returns, for each cell of each row, a score that every arrangement that uses it has to reach.
 // Returns none if a stack no longer fits.
 fn Partial.cell_bounds(self, problem: Problem, relaxed: Assignment) -> List<List<Int>>? {
+  proved require @is_sound(problem.study) and assignment.is_fair(relaxed, @rows)
+  claim if result is some(bounds) {
+    bounds.size == @rows.size and every row, cells in @rows { bounds[row].size == cells.size }
+  }
+
+  claim every rival: Arrangement {
+    if @can_become(problem.study.site, rival) {
+      result is some(bounds) and @are_fair(bounds, problem.study, rival)
+    }
+  }
+
   placed = average(@totals, @weights)
   var bounds = List.filled_by(@rows.size, row => {
     @rows[row].map(cell => placed + relaxed.least_cost_with(row, cell))
   })
 
+  prove every rival: Arrangement {
+    if @can_become(problem.study.site, rival) { @are_fair(bounds, problem.study, rival) }
+  } by {
+    picks_are_an_assignment(self, problem.study, rival)
+    picks_cost_no_more(self, problem.study, rival, placed)
+  }
+
   if problem.stacks.is_empty() { return bounds }
 
   banded = stacks.in_bands(problem.stacks, problem.study.site.mounts, @waiting, @rows)
+  prove stacks.are_columns_below(@rows, problem.study.site.mounts.size)
+  prove every rival: Arrangement {
+    if @can_become(problem.study.site, rival) {
+      is_assignment(banded.rows, @picks(rival, banded.rows))
+        and placed + total_cost(@picks(rival, banded.rows)) <= score_of(problem.study, rival)
+    }
+  } by {
+    banded_picks_are_an_assignment(self, problem, banded.rows, rival)
+    picks_cost_no_more(self, problem.study, rival, placed)
+  }
+
   stacked = try assignment.cheapest(banded.rows, banded.column_count)
+  prove every rival: Arrangement {
+    if @can_become(problem.study.site, rival) {
+      every row, cells in banded.rows {
+        placed + stacked.bound(row, cells[@pick(rival, row)]) <= score_of(problem.study, rival)
+      }
+    }
+  }
+
   for row, cells in banded.rows {
     for index, cell in cells {
       bounds[row][index] = max(bounds[row][index], placed + stacked.least_cost_with(row, cell))
@@ -275,9 +325,22 @@ pub fn Partial.work(self, problem: Problem) -> Int {
 // The rest is for the claims.
 
 pub spec fn Partial.is_sound(self, study: Study) -> Bool {
-  @is_lawful(study.site)
-    and @totals == wind_scores(study, @arrangement)
-    and @weights.size == study.site.winds.size
+  @is_lawful(study.site) and @totals == wind_scores(study, @arrangement) and @is_weighted(study)
+}
+
+spec fn Partial.is_weighted(self, study: Study) -> Bool {
+  @weights.size == study.site.winds.size
+    and are_weights(@weights)
+    and @rows.size == @waiting.size
+    and every row, antenna in @waiting {
+      every cell in @rows[row] { is_a_share(study, @weights, antenna, cell) }
+    }
+}
+
+// The cell costs no more than the weighted average of what its antenna would score there.
+spec fn is_a_share(study: Study, weights: [Int], antenna: Size, cell: Cell) -> Bool {
+  opaque
+  cell.cost * weights.sum() <= weighted(antenna_scores(study, antenna, cell.column), weights)
 }
 
 // The placed antennas keep the rules, and so would a waiting one on any mount that it has left.

@@ -76,3 +76,30 @@ pub proof fn placing_adds(study: Study, arrangement: [Size?], antenna: Size, mou
   unfold wind_scores(study, placed)
   unfold wind_scores(study, arrangement)
 }
+
+pub spec fn are_weights(weights: [Int]) -> Bool {
+  weights.sum() > 0 and every weight in weights { weight >= 0 }
+}
+
+pub spec fn weighted(scores: [Int], weights: [Int]) -> Int {
+  last = scores.last() else return 0
+  weighted(scores[..scores.size - 1], weights) + last * (weights.get(scores.size - 1) else 0)
+}
+
+pub proof fn weighted_adds(total: [Int], a: [Int], b: [Int], weights: [Int]) {
+  require is_sum(total, a, b)
+  claim weighted(total, weights) == weighted(a, weights) + weighted(b, weights)
+
+  if not a.is_empty() {
+    last = a.size - 1
+    weighted_adds(total[..last], a[..last], b[..last], weights)
+  }
+}
+
+pub proof fn average_is_at_most(scores: [Int], weights: [Int], top: Int) {
+  require scores.size <= weights.size and every weight in weights { weight >= 0 }
+  require every score in scores { score <= top }
+  claim weighted(scores, weights) <= top * weights[..scores.size].sum()
+
+  if not scores.is_empty() { average_is_at_most(scores[..scores.size - 1], weights, top) }
+}

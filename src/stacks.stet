@@ -245,7 +245,7 @@ pub spec fn shares_only_clashes(
   }
 }
 
-spec fn rise(mounts: [Mount], a: Cell, b: Cell) -> Int {
+pub spec fn rise(mounts: [Mount], a: Cell, b: Cell) -> Int {
   here = mounts.get(a.column) else return 0
   there = mounts.get(b.column) else return 0
   (here.height.units - there.height.units).abs()
