@@ -15,9 +15,11 @@ import ./study { Study }
 // What stays the same throughout a search.
 pub type Problem {
   pub readonly study: read Study,
+  pub readonly overload: Int,  // the least score of an arrangement that's over the load limit
   spacings: List<List<Spacing>>,
   stacks: List<Stack>,
 }
+  claim @overload == score.score_for(@study.site, @study.site.load_limit + 1, 0)
   claim every stack in @stacks { stacks.is_stack(stack, @spacings) }
   claim @spacings.size == @study.site.antennas.size and every a, row in @spacings {
     row.size == @spacings.size
@@ -29,11 +31,12 @@ pub fn Problem.new(study: Study) -> Problem {
 
   count = study.site.antennas.size
   spacings = List.filled_by(count, a => List.filled_by(count, b => rules.spacing(study.site, a, b)))
-  Problem { study, stacks: stacks.find_stacks(spacings), spacings }
+  overload = least_score(study.site, study.site.load_limit + 1)
+  Problem { study, overload, stacks: stacks.find_stacks(spacings), spacings }
 }
 
 // One newton metre counts for more than moving every antenna.
-pub fn Problem.least_score(self, load: Int) -> Int { load * (@study.site.antennas.size + 1) }
+fn least_score(site: Site, load: Int) -> Int { load * (site.antennas.size + 1) }
 
 fn Problem.add_scores(self, edit totals: [Int], antenna: Size, mount: Size) {
   proved require totals.size == @study.site.winds.size
@@ -41,7 +44,7 @@ fn Problem.add_scores(self, edit totals: [Int], antenna: Size, mount: Size) {
 
   is_move = @study.site.antennas[antenna].mount_today() is some(today) and today != mount
   for wind, leverage in @study.leverages[antenna][mount] {
-    totals[wind] += @least_score(leverage) + if is_move { 1 } else { 0 }
+    totals[wind] += least_score(@study.site, leverage) + if is_move { 1 } else { 0 }
   }
 }
 
@@ -216,25 +219,67 @@ pub fn Partial.branches(edit self, problem: Problem, cutoff: Int) -> List<Branch
   proved require @is_sound(problem.study)
   claim @is_sound(problem.study)
   claim every branch in result { @has_choice(branch.antenna, branch.mount) }
+  claim every later, branch in result {
+    every earlier in 0..later { result[earlier].bound <= branch.bound }
+  }
+
+  // Whatever scores below the cutoff is still down one of the branches, whose bound it reaches.
+  claim every rival: Arrangement {
+    if (old self).can_become(problem.study.site, rival)
+        and score_of(problem.study, rival) < cutoff {
+      @can_become(problem.study.site, rival)
+        and any branch in result { branch.leads_to(problem.study, rival) }
+    }
+  }
+
+  prove every rival: Arrangement {
+    if @can_become(problem.study.site, rival) { is_assignment(@rows, @picks(rival, @rows)) }
+  } by {
+    picks_are_an_assignment(self, problem.study, rival)
+  }
 
   relaxed = @relax(problem) else return []
   bounds = @cell_bounds(problem, relaxed) else return []
-  for row, edit cells in @rows {
-    var kept = List<Cell>()
-    for index, cell in cells {
-      if bounds[row][index] < cutoff { kept.push(cell) }
-    }
-
-    cells = kept
-  }
+  for row, edit cells in @rows { cells = cells_below(cells, bounds[row], cutoff) }
 
   row = @most_urgent_row(problem, relaxed)
   kept_bounds = bounds[row].filter(bound => bound < cutoff)
-  List
-    .filled_by(kept_bounds.size, index => {
-      Branch { antenna: @waiting[row], mount: @rows[row][index].column, bound: kept_bounds[index] }
-    })
-    .sorted_by(branch => branch.bound)
+  unsorted = List.filled_by(kept_bounds.size, index => {
+    Branch { antenna: @waiting[row], mount: @rows[row][index].column, bound: kept_bounds[index] }
+  })
+
+  prove every rival: Arrangement {
+    if (old self).can_become(problem.study.site, rival)
+        and score_of(problem.study, rival) < cutoff {
+      @can_become(problem.study.site, rival)
+        and any branch in unsorted { branch.leads_to(problem.study, rival) }
+    }
+  } by {
+    prove (old self).are_fair(bounds, problem.study, rival)
+    prove every each in 0..@rows.size {
+      @rows[each].has((old @rows)[each][(old self).pick(rival, each)])
+    }
+
+    at = (old self).pick(rival, row)
+    prove any index in 0..kept_bounds.size {
+      @rows[row][index] == (old @rows)[row][at] and kept_bounds[index] == bounds[row][at]
+    }
+  }
+
+  unsorted.sorted_by(branch => branch.bound)
+}
+
+// Returns the cells whose bounds are below the cutoff.
+inline fn cells_below(cells: [Cell], bounds: [Int], cutoff: Int) -> List<Cell> {
+  proved require bounds.size == cells.size
+  claim are_kept(result, bounds.filter(bound => bound < cutoff), cells, bounds, cutoff)
+
+  var kept = List<Cell>()
+  for index, cell in cells {
+    if bounds[index] < cutoff { kept.push(cell) }
+  }
+
+  kept
 }
 
 // Returns, for each cell of each row, a score that every arrangement that uses it has to reach.
@@ -274,7 +319,6 @@ fn Partial.cell_bounds(self, problem: Problem, relaxed: Assignment) -> List<List
     }
   } by {
     banded_picks_are_an_assignment(self, problem, banded.rows, rival)
-    picks_cost_no_more(self, problem.study, rival, placed)
   }
 
   stacked = try assignment.cheapest(banded.rows, banded.column_count)
@@ -429,4 +473,26 @@ spec fn are_clear_of(
     and every cell in cells {
       if rules.are_apart(site, antenna, mount, other, cell.column) { kept.has(cell) }
     }
+}
+
+// Each cell that's below the cutoff is kept, at the same position as its bound.
+spec fn are_kept(
+  kept: [Cell],
+  kept_bounds: [Int],
+  cells: [Cell],
+  bounds: [Int],
+  cutoff: Int,
+) -> Bool {
+  kept.size == kept_bounds.size
+    and cells.size == bounds.size
+    and (every cell in kept { cells.has(cell) })
+    and every index, cell in cells {
+      if bounds[index] < cutoff {
+        any at in 0..kept.size { kept[at] == cell and kept_bounds[at] == bounds[index] }
+      }
+    }
+}
+
+pub spec fn Branch.leads_to(self, study: Study, rival: [Size?]) -> Bool {
+  @antenna < rival.size and rival[@antenna] == some(@mount) and @bound <= score_of(study, rival)
 }

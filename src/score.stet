@@ -1,6 +1,6 @@
 // What the search's scores mean. Only claims and proofs use this.
 import ./site { Site }
-import ./study { Study, total_leverage, worst_leverage }
+import ./study { Study, is_within_limit, total_leverage, worst_leverage }
 
 // The number of antennas that leave the mounts that they have today.
 pub spec fn move_count(site: Site, arrangement: [Size?]) -> Int {
@@ -23,6 +23,24 @@ pub spec fn score_for(site: Site, load: Int, moves: Int) -> Int {
 pub spec fn score_of(study: Study, arrangement: [Size?]) -> Int {
   opaque
   score_for(study.site, worst_leverage(study, arrangement), move_count(study.site, arrangement))
+}
+
+// It's lighter than the rival, or as light and has no more moves.
+pub spec fn is_as_good(study: Study, arrangement: [Size?], rival: [Size?]) -> Bool {
+  load = worst_leverage(study, arrangement)
+  load < worst_leverage(study, rival)
+    or load == worst_leverage(study, rival)
+      and move_count(study.site, arrangement) <= move_count(study.site, rival)
+}
+
+pub proof fn scores_give_the_order(study: Study, arrangement: [Size?], rival: [Size?]) {
+  claim (score_of(study, arrangement) <= score_of(study, rival))
+    == is_as_good(study, arrangement, rival)
+}
+
+pub proof fn scores_show_an_overload(study: Study, arrangement: [Size?]) {
+  claim (score_of(study, arrangement) < score_for(study.site, study.site.load_limit + 1, 0))
+    == is_within_limit(study, arrangement)
 }
 
 // An arrangement's score in each wind.

@@ -2,8 +2,9 @@
 import random
 import ./partial { Partial, Problem }
 import ./rules
+import ./score { is_as_good, score_of }
 import ./site { Arrangement }
-import ./study { Study }
+import ./study { Study, is_within_limit }
 
 pub data Findings {
   // The best arrangement that was seen to keep the placement rules. It may be over the load limit.
@@ -16,6 +17,13 @@ pub data Findings {
 // The search counts its work instead of timing it, so that a site always gets the same answer.
 pub fn search(study: Study, work: Size) -> Findings {
   claim if result.best is some(best) { rules.keeps_rules(study.site, best) }
+  claim every rival: Arrangement {
+    if result.is_complete
+        and rules.keeps_rules(study.site, rival)
+        and is_within_limit(study, rival) {
+      result.best is some(best) and is_as_good(study, best, rival)
+    }
+  }
 
   problem = Problem(study)
   var searcher = Searcher { problem, work_left: work }, empty = Partial(problem)
@@ -24,12 +32,21 @@ pub fn search(study: Study, work: Size) -> Findings {
   // The limit is ignored at first, since an arrangement that's too heavy can still be improved.
   // On a very large site, placing each antenna once takes more than this pass's usual share.
   one_descent = study.site.antennas.size * empty.work(problem) / 2
-  if searcher.explore(empty, min(max(work / 4, one_descent), searcher.work_left)) {
-    return Findings { best: searcher.best, is_complete: true }
+  var is_complete = searcher.explore(empty, min(max(work / 4, one_descent), searcher.work_left))
+  if not is_complete {
+    searcher.improve(empty, searcher.work_left * 2 / 3)
+    is_complete = searcher.explore_within_limit(empty)
   }
 
-  searcher.improve(empty, searcher.work_left * 2 / 3)
-  is_complete = searcher.explore_within_limit(empty)
+  prove every rival: Arrangement {
+    if is_complete and rules.keeps_rules(study.site, rival) and is_within_limit(study, rival) {
+      searcher.best is some(best) and is_as_good(study, best, rival)
+    }
+  } by {
+    score.scores_show_an_overload(study, rival)
+    if searcher.best is some(best) { score.scores_give_the_order(study, best, rival) }
+  }
+
   Findings { best: searcher.best, is_complete }
 }
 
@@ -44,6 +61,16 @@ type Searcher {
   cutoff: Int = Int.max_value(),  // Only a lower score than this is of interest.
 }
   claim if @best is some(best) { rules.keeps_rules(@problem.study.site, best) }
+  // The cutoff only shuts out what's over the limit, or no better than the best so far.
+  claim @cutoff >= @problem.overload
+    or @best is some(best) and score_of(@problem.study, best) <= @cutoff
+
+// No way to finish `start` scores below the cutoff.
+spec fn Searcher.has_exhausted(self, start: Partial) -> Bool {
+  every rival: Arrangement {
+    if start.can_become(@problem.study.site, rival) { score_of(@problem.study, rival) >= @cutoff }
+  }
+}
 
 fn Searcher.tune(edit self, edit partial: Partial) {
   proved require partial.is_sound(@problem.study)
@@ -57,6 +84,7 @@ fn Searcher.tune(edit self, edit partial: Partial) {
 // would take more than the allowed work.
 fn Searcher.explore(edit self, take start: Partial, allowance: Int) -> Bool {
   proved require start.is_sound(@problem.study)
+  claim if result { @has_exhausted(start) }
 
   @descend(start, @work_left - allowance)
 }
@@ -64,14 +92,16 @@ fn Searcher.explore(edit self, take start: Partial, allowance: Int) -> Bool {
 // Spends the remaining work on arrangements within the load limit, which can rule out a lot more.
 fn Searcher.explore_within_limit(edit self, start: Partial) -> Bool {
   proved require start.is_sound(@problem.study)
+  claim if result { @has_exhausted(start) }
 
-  @cutoff = min(@cutoff, @problem.least_score(@problem.study.site.load_limit + 1))
+  @cutoff = min(@cutoff, @problem.overload)
   @explore(start, @work_left)
 }
 
 fn Searcher.descend(edit self, take partial: Partial, stop_at: Int) -> Bool {
   proved require partial.is_sound(@problem.study)
-  claim @problem == old @problem
+  claim @problem == old @problem and @cutoff <= old @cutoff
+  claim if result { @has_exhausted(old partial) }
 
   if partial.final_score() is some(score) {
     if score < @cutoff {
@@ -84,7 +114,15 @@ fn Searcher.descend(edit self, take partial: Partial, stop_at: Int) -> Bool {
 
   if @work_left <= stop_at { return false }
   @work_left -= partial.work(@problem)
-  for branch in partial.branches(@problem, @cutoff) {
+  branches = partial.branches(@problem, @cutoff)
+  for done, branch in branches {
+    invariant every rival: Arrangement {
+      if partial.can_become(@problem.study.site, rival)
+          and score_of(@problem.study, rival) < @cutoff {
+        every tried in 0..done { not branches[tried].leads_to(@problem.study, rival) }
+      }
+    }
+
     if branch.bound >= @cutoff { break }
     var next = copy partial
     next.place(@problem, branch.antenna, branch.mount)

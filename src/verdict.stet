@@ -1,5 +1,6 @@
 // Decides what to tell the owner. The search only proposes, and its answer is checked here.
 import ./rules
+import ./score { is_as_good }
 import ./search
 import ./site { Arrangement, Site }
 import ./study { Study, is_within_limit, worst_leverage }
@@ -21,6 +22,20 @@ pub fn decide(study: Study, work: Size) -> Verdict {
   claim if result is :fits(offer) {
     every a in 0..offer.arrangement.size {
       every b in 0..a { offer.arrangement[a] != offer.arrangement[b] }
+    }
+  }
+
+  // A tenant is turned away only if no arrangement at all could be offered.
+  claim if result is :no_room(_) {
+    every arrangement: Arrangement {
+      not (rules.keeps_rules(study.site, arrangement) and is_within_limit(study, arrangement))
+    }
+  }
+
+  // If it's called the best, none is lighter, and none that's as light has fewer moves.
+  claim if result is :fits(offer) and offer.is_best {
+    every rival: Arrangement {
+      if rules.keeps_rules(study.site, rival) { is_as_good(study, offer.arrangement, rival) }
     }
   }
 
