@@ -21,12 +21,28 @@ fn draw_antenna(edit rng: random.Rng, index: Size, standing: Standing) -> Antenn
   }
 }
 
+// Up to five antennas on up to nine mounts, so that every arrangement can be tried.
+pub fn small_study(seed: u64) -> Study {
+  draw_study(seed, [0, 2, 3, 4, 6, 8, 9], mounts_per_face: (1, 3), antenna_counts: (0, 5))
+}
+
+// Eight to ten antennas on 18 to 24 mounts.
+pub fn medium_study(seed: u64) -> Study {
+  heights = List.filled_by(24, height => height)
+  draw_study(seed, heights, mounts_per_face: (6, 8), antenna_counts: (8, 10))
+}
+
 // The leverages are arbitrary, so the search can't rely on the stand-in's formula. They're often
 // tiny, to make ties.
-pub fn small_study(seed: u64) -> Study {
+fn draw_study(
+  seed: u64,
+  heights: [Int],
+  mounts_per_face: (Int, Int),
+  antenna_counts: (Int, Int),
+) -> Study {
   var rng = random.new(seed), mounts = List<Mount>(), antennas = List<Antenna>()
   for face in 0..3 {
-    for height in rng.sample([0, 2, 3, 4, 6, 8, 9], 1 + rng.below(3)) {
+    for height in rng.sample(heights, rng.between(mounts_per_face.0, mounts_per_face.1)) {
       mounts.push(Mount {
         face: "f{face}",
         bearing: site.Degrees.units(face * 1200),
@@ -37,7 +53,7 @@ pub fn small_study(seed: u64) -> Study {
 
   var homes = List.filled_by(mounts.size, mount => mount)
   rng.shuffle(edit homes)
-  for index in 0..rng.below(6) {
+  for index in 0..rng.between(antenna_counts.0, antenna_counts.1) {
     standing: Standing = match (homes.pop(), rng.below(8)) {
       (some(home), 0) => :fixed(home)
       (some(home), 1..=5) => :movable(home)
@@ -121,4 +137,8 @@ pub fn load_and_moves(study: Study, arrangement: Arrangement) -> (Int, Int) {
   }
 
   (loads.max() else panic("a site has a wind"), moves)
+}
+
+pub fn with_limit(study: Study, load_limit: Int) -> Study {
+  Study.of(Site { ..study.site, load_limit }, study.leverages) else panic("only the limit changed")
 }

@@ -32,8 +32,7 @@ test "the last pass finds an arrangement that's exactly at the limit, and none a
   valid = model.every_arrangement(drawn.site)
   least = valid.map(arrangement => model.load_and_moves(drawn, arrangement)).min() else return
   for load_limit in max(least.0 - 1, 0)..=least.0 {
-    study = Study.of(site.Site { ..drawn.site, load_limit }, drawn.leverages)
-      else panic("only the limit changed")
+    study = model.with_limit(drawn, load_limit)
     problem = Problem(study)
     var searcher = Searcher { problem, work_left: ample_work }
     expect searcher.explore_within_limit(Partial(problem))

@@ -18,6 +18,12 @@ fn expect_truthful(study: Study, verdict: Verdict) {
     :no_room(_) => expect best is none
     :undecided(_) => {}
   }
+
+  if verdict is :no_room(some(needed)) | :undecided(some(needed)) {
+    expect needed > study.site.load_limit
+    expect model.every_arrangement(study.site)
+      .any(arrangement => model.load_and_moves(study, arrangement).0 == needed)
+  }
 }
 
 test "with enough work, the verdict is the model's" (first_seed: u32) {
@@ -32,6 +38,27 @@ test "with enough work, the verdict is the model's" (first_seed: u32) {
 test "a search that's cut short never says more than it knows" (seed: u64) {
   study = model.small_study(seed)
   for work in 0..120_000 by 2000 { expect_truthful(study, decide(study, work)) }
+}
+
+// The claims allow `undecided` at any time, so this shows that a mast of this size gets an answer.
+test "a medium mast is settled, and the limit that it's said to need is just enough" (seed: u64) {
+  study = model.medium_study(seed)
+  needed = match decide(model.with_limit(study, 0), 1_000_000_000) {
+    :no_room(lightest) => lightest else return
+    :fits(_) => 0
+    :undecided(_) => panic("the work was ample")
+  }
+
+  expect decide(model.with_limit(study, needed), 1_000_000_000) is :fits(offer)
+    and offer.is_best
+    and model.load_and_moves(study, offer.arrangement).0 == needed
+  if needed == 0 { return }
+
+  // With little work, the first pass is cut short and the later ones have to agree with it.
+  for work in [300_000, 600_000, 1_200_000] {
+    expect decide(model.with_limit(study, needed), work) is not :no_room(_)
+    expect decide(model.with_limit(study, needed - 1), work) is not :fits(_)
+  }
 }
 
 test "taking down what moves, and then putting it up, gives the offer with no mount shared" (
