@@ -52,4 +52,6 @@ test "an old arrangement that doesn't fit the site is refused" {
 test "a Python exception is passed on" {
   Legacy.leverages.answer_next(:failed(glue.LibraryError { message: "division by zero" }))
   expect study_site(serra()) fails LegacyFailure { reason: "division by zero" }
+  Legacy.highest_free.answer_next(:failed(glue.LibraryError { message: "no mounts" }))
+  expect old_arrangement(serra()) fails LegacyFailure { reason: "no mounts" }
 }

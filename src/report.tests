@@ -15,3 +15,16 @@ test "a search that stopped early isn't reported as the last word" {
   expect undecided.starts_with("Undecided.") and undecided.contains("a limit of 300000 N·m")
   expect not undecided.contains("no room") and not undecided.contains("Proposed")
 }
+
+// The stand-in never does either, but the real module might.
+test "an old rule that moves a fixed antenna or shares a mount is shown up" {
+  study = legacy.study_site(site_file.parse(serra_json.replace("290000", "1000000")))
+  expect report(study, [5, 3, 14, 14, 1, none], :undecided(none)).ends_with("""
+    The old rule's arrangement, which is only for comparison, breaks these rules:
+      TV is fixed, but has been moved.
+      TV is below its lowest useful height.
+      Link and Pager share a mount.
+      Cell-2 has no mount.
+
+    """)
+}
