@@ -198,11 +198,21 @@ fn load_rows(study: Study, columns: [Column]) -> List<List<Text>> {
     from = wind.from.text().without_trailing_zeros()
     speed = wind.speed.text().without_trailing_zeros()
     title = "From {from}° at {speed} m/s"
-    rows.push(loads_row(title, columns, column => "{study.load(column.arrangement, index)}"))
+    rows.push(wind_row(study, index, title, columns))
   }
 
   rows.push(loads_row("Worst", columns, column => "{study.worst_load(column.arrangement)}"))
   rows
+}
+
+fn wind_row(study: Study, wind: Size, title: Str, columns: [Column]) -> List<Text> {
+  require wind < study.site.winds.size
+  claim result.size == 1 + columns.size
+  claim every c, column in columns {
+    result[1 + c] == signed_decimal(total_leverage(study, column.arrangement, wind))
+  }
+
+  loads_row(title, columns, column => "{study.load(column.arrangement, wind)}")
 }
 
 fn loads_row(title: Str, columns: [Column], cell: fn(Column) -> Text) -> List<Text> {

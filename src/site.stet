@@ -58,6 +58,10 @@ pub fn Site.can_hold(self, arrangement: Arrangement) -> Bool {
 pub fn Site.today(self) -> Arrangement { @antennas.map(antenna => antenna.mount_today()) }
 
 pub fn Antenna.mount_today(self) -> Size? {
+  // The claims on moves and on the report use this function, so it has claims of its own.
+  claim (result is none) == (@standing is :new)
+  claim if @standing is :movable(mount) | :fixed(mount) { result == mount }
+
   match @standing {
     :new => none
     :movable(mount) | :fixed(mount) => mount

@@ -32,6 +32,12 @@ pub fn decide(study: Study, work: Size) -> Verdict {
     }
   }
 
+  // It's undecided only if the search was cut short, and had found nothing that could be offered.
+  claim every search.search(_, _) returned found {
+    (result is :undecided(_))
+      == (not found.is_complete and not (found.best is some(best) and is_within_limit(study, best)))
+  }
+
   // If it's called the best, none is lighter, and none that's as light has fewer moves.
   claim if result is :fits(offer) and offer.is_best {
     every rival: Arrangement {
@@ -39,7 +45,7 @@ pub fn decide(study: Study, work: Size) -> Verdict {
     }
   }
 
-  // The limit that's said to be needed is more than today's, and is just enough for some
+  // The limit that's said to be needed is above the given one, and is just enough for some
   // arrangement.
   claim if result is :no_room(some(load)) | :undecided(some(load)) {
     load > study.site.load_limit and any arrangement: Arrangement {
