@@ -22,12 +22,14 @@
 5. An arrangement is offered only if it stays within the load limit for every listed wind.
 6. The owner is told that there's no room only if there really is none.
 7. The listed moves turn today's mast into the offered arrangement.
+8. An arrangement is called the lightest only if none is lighter.
+9. A limit that's said to be needed is enough for some arrangement.
 
 ## Other rules
 - The old rule takes the antennas in the file's order, and of equally high mounts takes the first
   that's listed. An antenna for which it has no mount is shown as `-`, and adds no load.
-- The old rule's arrangement and today's are always printed, each with the rules that it breaks.
-  Neither is an offer.
+- The old rule's arrangement and today's are always printed, each with every rule that it breaks,
+  except that two antennas on one mount aren't also said to overlap. Neither is an offer.
 - A fixed antenna has to meet the rules too. If it's too low, points the wrong way or is too close to
   another fixed one, there's no room.
 - A limit, a height, a tolerance or a separation may be met exactly.

@@ -47,21 +47,38 @@ bearings are in degrees clockwise from north, to a tenth. A field that isn't lis
 An antenna is centred on its mount, and two on the same face may not overlap.
 
 ## What's proved, and what isn't
-The search only proposes. Its answer is **checked on every run**, and it's **proved** that the check
-passes an arrangement exactly when:
-- every antenna has a mount of its own, that's high enough and points the right way
-- fixed antennas stay put
-- every separation is kept, and no antennas overlap on a face
-- in every listed wind, the leverages that Python gave add up to no more than the limit.
+The proofs hold for a mast of any size and any `--effort`. They're about runs that finish, and don't
+say that the program can't crash. A load in them is the sum of the leverages that Python gave, each
+of which is rounded up to a whole newton metre.
 
-It's also proved that nothing is offered without passing that check, that the moves name just the
-antennas whose mounts change, with the right mounts, and that none of them is a fixed antenna.
+It's **proved** that:
+- **The site is the one in the file.** No mount, wind, separation, pointing, `fixed` or number is lost
+  or changed in reading. A file that fits the format is refused only if it has no wind, repeats a name
+  or a mount, names one that isn't there, or contradicts itself.
+- **An offer keeps every rule.** Each antenna has a mount of its own, that's high enough and points the
+  right way. Fixed antennas stay put, every separation is kept, no antennas overlap on a face, and
+  the load is within the limit in every listed wind. Each offer is also checked again as it's made.
+- **"There is no room" is true.** No arrangement at all keeps those rules.
+- **"No arrangement is lighter" is true,** and none that's as light has fewer moves.
+- **The limit that would be needed is enough.** It's the exact worst load of an arrangement that keeps
+  the placement rules. A lower limit may do too, if the search couldn't try everything.
+- **"Undecided"** is said only if the search stopped early, with nothing that it could offer.
+- **The moves** name just the antennas whose mounts change, once each, with the right mounts. None of
+  them is a fixed antenna.
+- **The report** opens with the right verdict, and exit codes 0 and 1 agree with it. Each mount and
+  load in its tables is that of the arrangement named above it, and each line of the moves has the
+  right antenna and mounts. The placement rules that are found broken, today and by the old rule, are
+  exactly those that are broken.
 
 These are **only tested**:
-- That "There is no room" and "No arrangement is lighter" are true, and that the moves are the fewest
-  among the lightest arrangements. The search is compared with trying every arrangement of small masts.
-- Reading the site, the Python module's answers, and printing the report. test/large.py checks the
-  printed offer by its own arithmetic, on masts of 40 and 200 antennas.
+- That the search gets to an answer. One that always stopped early would meet the proofs. Tests have
+  it settle generated masts of up to ten antennas, and place masts of 40 and 200.
+- Everything in Python: the leverages, and the old rule's arrangement. The tests can't show that the
+  stand-in's formula is the owner's.
+- The rest of the printing: laying out and joining the report's parts, writing a mount's or a wind's
+  name, the headline's figures, the antennas that no mount suits, the sentence for each broken rule,
+  and how far a load is over the limit. test/whole_report.py works out every line by itself for 150
+  small masts, and test/large.py checks all but the headline for the two large ones.
 
 The program reads only the file that it's given. Python runs in a sandbox, without your files or
 the network.
