@@ -93,11 +93,25 @@ def check_offer(site, report):
     return max(printed)
 
 
+def check_once_built(site, report, worst):
+    """Carries out the offer, and asks again. There's still room, at no greater load."""
+    _, offer = expected.Mast(site).check_report(0, report)
+    built = [
+        {**antenna, "today": {"face": face, "height_m": height}}
+        for antenna, (face, height) in zip(site["antennas"], offer.values(), strict=True)
+    ]
+    all_but_one_built = site["antennas"][:1] + built[1:]
+    for antennas in [built, all_but_one_built]:
+        code, report = run({**site, "antennas": antennas, "load_limit_nm": worst})
+        assert code == 0, report.splitlines()[:2]
+
+
 for antenna_count, levels in [(40, 25), (200, 140)]:
     site = make_site(antenna_count, levels)
     code, report = run(site)
     assert code == 0, report
     worst = check_offer(site, report)
+    check_once_built(site, report, worst)
 
     # A limit that's far too low is ruled out, even where the best arrangement isn't known.
     code, report = run({**site, "load_limit_nm": worst * 3 // 4})
