@@ -142,3 +142,13 @@ pub fn load_and_moves(study: Study, arrangement: Arrangement) -> (Int, Int) {
 pub fn with_limit(study: Study, load_limit: Int) -> Study {
   Study.of(Site { ..study.site, load_limit }, study.leverages) else panic("only the limit changed")
 }
+
+pub fn with_today(study: Study, today: Arrangement) -> Study {
+  var site = copy study.site
+  for index, edit antenna in site.antennas {
+    if today[index] == antenna.mount_today() { continue }
+    antenna.standing = if today[index] is some(mount) { :movable(mount) } else { :new }
+  }
+
+  Study.of(site, study.leverages) else panic("only the antennas' standings changed")
+}

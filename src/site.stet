@@ -57,6 +57,11 @@ pub fn Site.can_hold(self, arrangement: Arrangement) -> Bool {
 
 pub fn Site.today(self) -> Arrangement { @antennas.map(antenna => antenna.mount_today()) }
 
+pub spec fn Site.is_today(self, arrangement: [Size?]) -> Bool {
+  arrangement.size == @antennas.size
+    and every i, antenna in @antennas { arrangement[i] == antenna.mount_today() }
+}
+
 pub fn Antenna.mount_today(self) -> Size? {
   // The claims on moves and on the report use this function, so it has claims of its own.
   claim (result is none) == (@standing is :new)

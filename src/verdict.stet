@@ -45,6 +45,15 @@ pub fn decide(study: Study, work: Size) -> Verdict {
     }
   }
 
+  // However short the search, a mast that's fine as it stands has room, and isn't made worse.
+  claim every today: Arrangement {
+    if study.site.is_today(today)
+        and rules.keeps_rules(study.site, today)
+        and is_within_limit(study, today) {
+      result is :fits(offer) and is_as_good(study, offer.arrangement, today)
+    }
+  }
+
   // The limit that's said to be needed is above the given one, and is just enough for some
   // arrangement.
   claim if result is :no_room(some(load)) | :undecided(some(load)) {

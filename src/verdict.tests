@@ -1,3 +1,4 @@
+import random
 import ./model
 
 fn allowed_scores(study: Study) -> List<(Int, Int)> {
@@ -40,7 +41,24 @@ test "a search that's cut short never says more than it knows" (seed: u64) {
   for work in 0..120_000 by 2000 { expect_truthful(study, decide(study, work)) }
 }
 
-// The claims allow `undecided` at any time, so this shows that a mast of this size gets an answer.
+test "a short search does as well as installing a new antenna and moving nothing" (seed: u64) {
+  drawn = model.small_study(seed)
+  var rng = random.new(seed)
+  valid = model.every_arrangement(drawn.site)
+  built = rng.choice(valid) else return
+  (load, _) = model.load_and_moves(drawn, built)
+
+  // Each antenna in turn is the new one, and then none is.
+  for new in 0..=built.size {
+    today =
+      List.filled_by(built.size, antenna => if antenna == new { none } else { built[antenna] })
+    study = model.with_today(model.with_limit(drawn, load), today)
+    expect decide(study, 1000) is :fits(offer)
+      and model.load_and_moves(study, offer.arrangement) <= (load, 0)
+  }
+}
+
+// The claims mostly allow `undecided`, so this shows that a mast of this size gets an answer.
 test "a medium mast is settled, and the limit that it's said to need is just enough" (seed: u64) {
   study = model.medium_study(seed)
   needed = match decide(model.with_limit(study, 0), 1_000_000_000) {
