@@ -24,6 +24,8 @@
 7. The listed moves turn today's mast into the offered arrangement.
 8. An arrangement is called the lightest only if none is lighter.
 9. A limit that's said to be needed is enough for some arrangement.
+10. A mast that keeps every rule today, with nothing to install, has room, and is never offered a
+    heavier arrangement.
 
 ## Other rules
 - The old rule takes the antennas in the file's order, and of equally high mounts takes the first

@@ -60,6 +60,8 @@ It's **proved** that:
   the load is within the limit in every listed wind. Each offer is also checked again as it's made.
 - **"There is no room" is true.** No arrangement at all keeps those rules.
 - **"No arrangement is lighter" is true,** and none that's as light has fewer moves.
+- **A mast that's fine today isn't made worse.** If no antenna is new, and today's arrangement keeps
+  every rule, there is room, and the offer is either lighter than today's or has no moves.
 - **The limit that would be needed is enough.** It's the exact worst load of an arrangement that keeps
   the placement rules. A lower limit may do too, if the search couldn't try everything.
 - **"Undecided"** is said only if the search stopped early, with nothing that it could offer.
@@ -73,6 +75,7 @@ It's **proved** that:
 These are **only tested**:
 - That the search gets to an answer. One that always stopped early would meet the proofs. Tests have
   it settle generated masts of up to ten antennas, and place masts of 40 and 200.
+- That where a new antenna fits with no moves, the offer is at least as light as that.
 - Everything in Python: the leverages, and the old rule's arrangement. The tests can't show that the
   stand-in's formula is the owner's.
 - The rest of the printing: laying out and joining the report's parts, writing a mount's or a wind's

@@ -105,6 +105,17 @@ pub fn Partial.final_score(self) -> Int? {
   if @waiting.is_empty() { @totals.max() } else { none }
 }
 
+// Says whether the antenna is waiting, and still has this mount to choose from.
+pub fn Partial.may_place(self, antenna: Size, mount: Size) -> Bool {
+  claim result == @has_choice(antenna, mount)
+
+  for row, waiting in @waiting {
+    if waiting == antenna and @rows[row].any(cell => cell.column == mount) { return true }
+  }
+
+  false
+}
+
 // Places a waiting antenna, and takes away from the others the mounts that would clash with it.
 pub fn Partial.place(edit self, problem: Problem, antenna: Size, mount: Size) {
   proved require @is_sound(problem.study) and @has_choice(antenna, mount)

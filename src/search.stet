@@ -18,7 +18,7 @@ pub data Findings {
 pub fn search(study: Study, work: Size) -> Findings {
   claim if result.best is some(best) { rules.keeps_rules(study.site, best) }
   claim every rival: Arrangement {
-    if result.is_complete
+    if (result.is_complete or study.site.is_today(rival))
         and rules.keeps_rules(study.site, rival)
         and is_within_limit(study, rival) {
       result.best is some(best) and is_as_good(study, best, rival)
@@ -28,6 +28,7 @@ pub fn search(study: Study, work: Size) -> Findings {
   problem = Problem(study)
   var searcher = Searcher { problem, work_left: work }, empty = Partial(problem)
   searcher.tune(edit empty)
+  searcher.explore_without_moves(empty, work / 20)
 
   // The limit is ignored at first, since an arrangement that's too heavy can still be improved.
   // On a very large site, placing each antenna once takes more than this pass's usual share.
@@ -39,7 +40,9 @@ pub fn search(study: Study, work: Size) -> Findings {
   }
 
   prove every rival: Arrangement {
-    if is_complete and rules.keeps_rules(study.site, rival) and is_within_limit(study, rival) {
+    if (is_complete or study.site.is_today(rival))
+        and rules.keeps_rules(study.site, rival)
+        and is_within_limit(study, rival) {
       searcher.best is some(best) and is_as_good(study, best, rival)
     }
   } by {
@@ -89,6 +92,35 @@ fn Searcher.explore(edit self, take start: Partial, allowance: Int) -> Bool {
   @descend(start, @work_left - allowance)
 }
 
+// Leaves each antenna where it is today, if the rules allow that, and places the others around
+// them. A search that's cut short may never come to these arrangements by itself.
+fn Searcher.explore_without_moves(edit self, empty: Partial, allowance: Int) {
+  proved require empty.is_sound(@problem.study) and empty.can_become_any(@problem.study.site)
+  claim @problem == old @problem
+  claim every today: Arrangement {
+    if @problem.study.site.is_today(today) and rules.keeps_rules(@problem.study.site, today) {
+      @cutoff <= score_of(@problem.study, today)
+    }
+  }
+
+  var rest = copy empty
+  for antenna, place in @problem.study.site.today() {
+    invariant rest.is_sound(@problem.study)
+    invariant every today: Arrangement {
+      if @problem.study.site.is_today(today) and rules.keeps_rules(@problem.study.site, today) {
+        rest.can_become(@problem.study.site, today)
+          and every earlier in 0..antenna { rest.arrangement[earlier] is not none }
+      }
+    }
+
+    if place is some(mount) and rest.may_place(antenna, mount) {
+      rest.place(@problem, antenna, mount)
+    }
+  }
+
+  _ = @explore(rest, allowance)
+}
+
 // Spends the remaining work on arrangements within the load limit, which can rule out a lot more.
 fn Searcher.explore_within_limit(edit self, start: Partial) -> Bool {
   proved require start.is_sound(@problem.study)
@@ -102,6 +134,7 @@ fn Searcher.descend(edit self, take partial: Partial, stop_at: Int) -> Bool {
   proved require partial.is_sound(@problem.study)
   claim @problem == old @problem and @cutoff <= old @cutoff
   claim if result { @has_exhausted(old partial) }
+  claim if every place in (old partial).arrangement { place is not none } { result }
 
   if partial.final_score() is some(score) {
     if score < @cutoff {
@@ -136,7 +169,7 @@ fn Searcher.descend(edit self, take partial: Partial, stop_at: Int) -> Bool {
 // by placing a small group of antennas afresh while the rest stay as in the best arrangement.
 fn Searcher.improve(edit self, empty: Partial, allowance: Int) {
   proved require empty.is_sound(@problem.study) and empty.can_become_any(@problem.study.site)
-  claim @problem == old @problem
+  claim @problem == old @problem and @cutoff <= old @cutoff
 
   stop_at = @work_left - allowance
   var rng = random.new(1), misses = 0
