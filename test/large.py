@@ -120,3 +120,12 @@ for antenna_count, levels in [(40, 25), (200, 140)]:
 # On the larger mast, the search can't settle a limit that's just below the best that it finds.
 code, report = run({**site, "load_limit_nm": worst - 1})
 assert code == 3 and report.startswith("Undecided.") and "Proposed" not in report, report
+
+# Two new antennas need 30 m between them, and the mounts span only 28 m.
+site = make_site(12, 15)
+site["antennas"] += [
+    {"name": name, "tenant": "t", "length_m": 1, "width_m": 0.3, "depth_m": 0.2, "lowest_height_m": 0} for name in ["Tx", "Rx"]
+]
+site["separations"].append({"between": ["Tx", "Rx"], "distance_m": 30})
+code, report = run(site)
+assert code == 1, report.splitlines()[:2]
