@@ -1,5 +1,6 @@
 import random
 import ./model
+import ./site { Separation }
 
 fn allowed_scores(study: Study) -> List<(Int, Int)> {
   model.every_arrangement(study.site)
@@ -56,6 +57,22 @@ test "a short search does as well as installing a new antenna and moving nothing
     expect decide(study, 1000) is :fits(offer)
       and model.load_and_moves(study, offer.arrangement) <= (load, 0)
   }
+}
+
+test "a short search sees that two antennas can't get far enough apart" (seed: u64) {
+  drawn = model.medium_study(seed)
+  var rng = random.new(seed), site = copy drawn.site
+  [first, second] = rng.sample(List.filled_by(site.antennas.size, antenna => antenna), 2)
+    else panic("there are at least two antennas")
+  heights = site.mounts.map(mount => mount.height).sorted()
+  lowest = heights[rng.below(heights.size)]
+  site.antennas[first].lowest_height = lowest
+  site.antennas[second].lowest_height = lowest
+  distance = heights[heights.size - 1] - lowest + 0.001
+  site.separations.push(Separation { first, second, distance })
+
+  study = Study.of(site, drawn.leverages) else panic("no antenna, mount or wind was added")
+  expect decide(study, 150_000) == :no_room(none)
 }
 
 // The claims mostly allow `undecided`, so this shows that a mast of this size gets an answer.
