@@ -8,7 +8,7 @@ part proofs/partial
 import ./assignment { Assignment, Cell, is_assignment, total_cost }
 import ./rules { Spacing }
 import ./score { antenna_scores, are_weights, is_sum, score_of, weighted, wind_scores }
-import ./site { Antenna, Arrangement, Site }
+import ./site { Antenna, Arrangement, Mount, Site }
 import ./stacks { Stack }
 import ./study { Study }
 
@@ -250,6 +250,7 @@ pub fn Partial.branches(edit self, problem: Problem, cutoff: Int) -> List<Branch
   }
 
   relaxed = @relax(problem) else return []
+  if @has_inseparable_pair(problem, relaxed) { return [] }
   bounds = @cell_bounds(problem, relaxed) else return []
   for row, edit cells in @rows { cells = cells_below(cells, bounds[row], cutoff) }
 
@@ -278,6 +279,30 @@ pub fn Partial.branches(edit self, problem: Problem, cutoff: Int) -> List<Branch
   }
 
   unsorted.sorted_by(branch => branch.bound)
+}
+
+// Says whether two waiting antennas clash on all the mounts that they have left. Only a pair that
+// clashes in the relaxed assignment can.
+fn Partial.has_inseparable_pair(self, problem: Problem, relaxed: Assignment) -> Bool {
+  proved require @is_sound(problem.study)
+  claim if result {
+    every rival: Arrangement { not @can_become(problem.study.site, rival) }
+  }
+
+  mounts = problem.study.site.mounts
+  for row, antenna in @waiting {
+    for other_row in 0..row {
+      spacing = problem.spacings[antenna][@waiting[other_row]]
+      if spacing.allows(mounts, relaxed.columns[row], relaxed.columns[other_row]) { continue }
+      if not can_be_apart(spacing, mounts, @rows[row], @rows[other_row]) { return true }
+    }
+  }
+
+  false
+}
+
+fn can_be_apart(spacing: Spacing, mounts: [Mount], cells: [Cell], other_cells: [Cell]) -> Bool {
+  cells.any(here => other_cells.any(there => spacing.allows(mounts, here.column, there.column)))
 }
 
 // Returns the cells whose bounds are below the cutoff.
