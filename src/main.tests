@@ -35,6 +35,22 @@ test "nothing is proposed when it's one newton metre over" with scenarios {
   })
 }
 
+// On either face the load is 0.735 × 1600 × 1 × 0.2 × 50 = 11760, but floats make the south's a
+// little more.
+test "a load that's a whole number costs neither a move nor the room" with scenarios {
+  site = `
+    {"load_limit_nm": 11760, "winds": [{"from_deg": 0, "speed_ms": 40}],
+    "faces": [{"name": "N", "bearing_deg": 0, "mounts_m": [50]},
+              {"name": "S", "bearing_deg": 180, "mounts_m": [50]}],
+    "antennas": [{"name": "FM", "tenant": "t", "length_m": 1, "width_m": 0.2, "depth_m": 0.5,
+                  "lowest_height_m": 0, "today": {"face": "S", "height_m": 50}, "fixed": false}]}
+    `
+  with_site(site.replace("false", each("false", "true")), () => {
+    run = run_command("site.json")
+    expect run.exit_code == 0 and run.stdout.contains("No moves are needed.")
+  })
+}
+
 test "an antenna that no mount suits is named" with scenarios {
   too_high = serra_json.replace(`"lowest_height_m": 36`, `"lowest_height_m": 55`)
   with_site(
