@@ -1,5 +1,7 @@
 // These tests call the real Python module, unless they set its answer.
+import random
 import ./samples { serra_json }
+import ./site { Degrees, Dimensions, Metres, MetresPerSecond }
 import ./site_file
 
 fn serra() -> Site { site_file.parse(serra_json) }
@@ -16,6 +18,34 @@ test "leverages match sums done by hand, rounded up" {
   // Link at SW 54 m, with 38 m/s at 15° to its front:
   // 0.735 × 1444 × 1.2 × (1.2 cos 15° + 0.5 sin 15°) × 54 = 88617.8.
   expect leverages[2][18][3] == 88618
+}
+
+// With the wind square on to an antenna, the formula needs no floats, and round numbers often give
+// a whole leverage.
+test "leverages match exact arithmetic, rounded up" (seed: u64) {
+  var rng = random.new(seed), site = serra()
+  for edit wind in site.winds {
+    wind.from = Degrees.units(900 * rng.below(4))
+    wind.speed = MetresPerSecond.units(500 * rng.below(13))
+  }
+
+  for edit mount in site.mounts {
+    mount.bearing = Degrees.units(900 * rng.below(4))
+    mount.height = Metres.units(1000 * rng.below(300))
+  }
+
+  leverages = study_site(site).leverages
+  for a, antenna in site.antennas {
+    Dimensions { length, width, depth } = antenna.dimensions
+    for m, mount in site.mounts {
+      for w, wind in site.winds {
+        across = if (wind.from.units - mount.bearing.units) % 1800 == 0 { width } else { depth }
+        speed = wind.speed.units / 100
+        billionths = 735 * speed * speed * length.units * across.units * (mount.height.units / 1000)
+        expect leverages[a][m][w] == billionths.ceil_div(1_000_000_000)
+      }
+    }
+  }
 }
 
 test "the old rule leaves a fixed antenna, and gives each other one the highest free mount" {
