@@ -49,7 +49,7 @@ An antenna is centred on its mount, and two on the same face may not overlap.
 ## What's proved, and what isn't
 The proofs hold for a mast of any size and any `--effort`. They're about runs that finish, and don't
 say that the program can't crash. A load in them is the sum of the leverages that Python gave, each
-of which is rounded up to a whole newton metre.
+of which is taken to six decimals and then rounded up to a whole newton metre.
 
 It's **proved** that:
 - **The site is the one in the file.** No mount, wind, separation, pointing, `fixed` or number is lost

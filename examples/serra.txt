@@ -10,7 +10,7 @@ Cell-1      Sabiá Móvel   -        N 48 m    N 30 m
 Cell-2      Sabiá Móvel   -        SE 48 m   SE 36 m
 
 Load in N·m           Today  Old rule  Proposed
-From 0° at 30 m/s    142335    190989    162227
+From 0° at 30 m/s    142334    190988    162226
 From 90° at 32 m/s   145540    191735    157553
 From 135° at 35 m/s  207729    311051    222825
 From 225° at 38 m/s  278907    318206    270766

@@ -5,15 +5,18 @@ import mast_calc
 from stet import Standing
 
 
+def rounded_up(leverage):
+    """Rounds up, to be on the safe side, but not for the float error in 11760.000000000004."""
+    return math.ceil(round(leverage, 6))
+
+
 def leverages(site):
     winds = [(float(wind.from_), float(wind.speed)) for wind in site.winds]
     mounts = [(float(mount.height), float(mount.bearing)) for mount in site.mounts]
 
     def on_every_mount(dimensions):
         size = float(dimensions.length), float(dimensions.width), float(dimensions.depth)
-
-        # Rounding up means that rounding never brings an arrangement within the limit.
-        return [[math.ceil(mast_calc.leverage(*size, *mount, *wind)) for wind in winds] for mount in mounts]
+        return [[rounded_up(mast_calc.leverage(*size, *mount, *wind)) for wind in winds] for mount in mounts]
 
     return [on_every_mount(antenna.dimensions) for antenna in site.antennas]
 

@@ -64,7 +64,7 @@ class Mast:
         def leverage(name, place, wind):
             size = [self.antennas[name][side] for side in ("length_m", "width_m", "depth_m")]
             values = [*size, place[1], self.bearings[place[0]], wind["from_deg"], wind["speed_ms"]]
-            return math.ceil(mast_calc.leverage(*map(float, values)))
+            return math.ceil(Decimal(mast_calc.leverage(*map(float, values))).quantize(Decimal("0.000001")))
 
         return [sum(leverage(name, place, wind) for name, place in arrangement.items() if place) for wind in self.winds]
 
