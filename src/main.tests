@@ -1,8 +1,10 @@
 // These tests run the real main on a simulated machine.
 import glue
+import sim
 import server/scenarios { CommandResult, run_command }
 import ./legacy { Legacy }
 import ./samples { serra_json }
+import ./site { Site }
 
 // Runs a test's commands on a machine that has this text in site.json.
 fn with_site(site: Str, scene: fn()) {
@@ -91,5 +93,22 @@ test "nothing is reported if the Python module fails" with scenarios {
       exit_code: 4,
       stderr: "mast: the Python module failed: division by zero\n",
     }
+  })
+}
+
+// A call panics if Python's process ends during it, or if it calls `sys.exit`.
+type DyingPython {}
+
+DyingPython is Legacy {
+  fn leverages(self, _site: Site) -> Legacy.leverages { panic("the process ended") }
+  fn highest_free(self, _site: Site) -> Legacy.highest_free { panic("the process ended") }
+}
+
+test "a Python module that dies exits with 4" with scenarios, Legacy = DyingPython {} {
+  sim.allow_panics(1)
+  with_site(serra_json, () => {
+    run = run_command("site.json")
+    expect run.exit_code == 4 and run.stdout == ""
+    expect run.stderr.contains("mast: the Python module failed: it crashed")
   })
 }
