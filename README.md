@@ -25,9 +25,9 @@ a large or crowded mast the search may stop before it has ruled out a lighter ar
 |-|-|
 | 0 | There is room, and an arrangement is proposed. |
 | 1 | There is no room. |
-| 2 | The command line or the site is invalid. |
+| 2 | The command line or the site is invalid, or Python couldn't be started. |
 | 3 | Undecided: the search stopped before it found room or ruled it out. |
-| 4 | The Python module failed, or the report couldn't be written. |
+| 4 | The Python module failed or crashed, or the report couldn't be written. |
 
 ## The site file
 Start from [examples/serra.json](examples/serra.json). Lengths are in metres, to the millimetre, and

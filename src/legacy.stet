@@ -13,7 +13,7 @@ pub port Legacy {
 
 pub data LegacyFailure { reason: Text }
 
-const bad_answer = "it crashed, or gave an answer that doesn't fit the site"
+const bad_answer = "it gave an answer that doesn't fit the site"
 
 // Has the old module work out every leverage that the site could have.
 pub fn study_site(site: Site) -> Study {

@@ -4,6 +4,7 @@
 import cli
 import io
 import system
+import tasks
 import ./legacy
 import ./report
 import ./site_file
@@ -62,8 +63,16 @@ fn main() -> u8 {
     return report_error(exit_bad_input, "{options.site}: {e.message}")
   }
 
-  (study, old_arrangement) = (legacy.study_site(site), legacy.old_arrangement(site)) catch e {
-    return report_error(exit_failed, "the Python module failed: {e.reason}")
+  // A call panics if Python crashes or exits during it.
+  (study, old_arrangement) = tasks.isolated(() => {
+    (legacy.study_site(site), legacy.old_arrangement(site))
+  }) catch e {
+    reason = match e {
+      legacy.LegacyFailure(failure) => failure.reason
+      tasks.StopReport(_) => "it crashed, or ran out of memory"
+    }
+
+    return report_error(exit_failed, "the Python module failed: {reason}")
   }
 
   answer = verdict.decide(study, options.effort * work_per_effort)
