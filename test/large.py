@@ -129,3 +129,21 @@ site["antennas"] += [
 site["separations"].append({"between": ["Tx", "Rx"], "distance_m": 30})
 code, report = run(site)
 assert code == 1, report.splitlines()[:2]
+
+
+def crowded_site(antenna_count, face_count, levels):
+    """There's a mount every metre, so a face holds a 2 m antenna on every other one."""
+    site = make_site(0, 0)
+    site["faces"] = [{**face, "mounts_m": list(range(30, 30 + levels))} for face in site["faces"][:face_count]]
+    site["antennas"] = [
+        {"name": f"A{index}", "tenant": "t", "length_m": 2, "width_m": [0.2, 0.3, 0.5][index % 3], "depth_m": 0.15, "lowest_height_m": 0}
+        for index in range(antenna_count)
+    ]
+    return site
+
+
+# Three faces of six mounts hold nine, and four of 25 hold 52.
+code, report = run(crowded_site(10, 3, 6))
+assert code == 1, report.splitlines()[:2]
+code, report = run(crowded_site(50, 4, 25))
+assert code == 0, report.splitlines()[:2]
