@@ -86,6 +86,40 @@ fn draw_study(
     else panic("the table is complete")
 }
 
+// A mast with a mount every metre, and as many new antennas as its faces hold. They differ in
+// length, but each takes up the same number of mounts.
+pub fn full_study(seed: u64, extra_antennas: Int) -> Study {
+  var rng = random.new(seed), mounts = List<Mount>(), capacity = 0
+  mounts_each = rng.between(2, 3)
+  for face in 0..rng.between(1, 4) {
+    levels = rng.between(1, 12)
+    capacity += levels.ceil_div(mounts_each)
+    for level in 0..levels {
+      mounts.push(Mount { face: "f{face}", bearing: 0, height: metres(level) })
+    }
+  }
+
+  rng.shuffle(edit mounts)
+  var antennas = List<Antenna>()
+  for index in 0..capacity + extra_antennas {
+    length = Metres.units(1000 * mounts_each - rng.below(1000))
+    antennas.push(Antenna {
+      name: "a{index}",
+      tenant: "t",
+      dimensions: Dimensions { length, width: 1, depth: 1 },
+      lowest_height: 0,
+      pointing: none,
+      standing: :new,
+    })
+  }
+
+  winds: List<Wind> = [Wind { from: 0, speed: 1 }]
+  leverages: List<List<List<Leverage>>> =
+    antennas.map(_ => mounts.map(_ => winds.map(_ => Leverage(rng.below(1000)))))
+  Study.of(Site { load_limit: 1_000_000, winds, mounts, antennas, separations: [] }, leverages)
+    else panic("the table is complete")
+}
+
 fn may_add(site: Site, earlier: [Size], mount: Size) -> Bool {
   index = earlier.size
   antenna = site.antennas[index]

@@ -75,6 +75,11 @@ test "a short search sees that two antennas can't get far enough apart" (seed: u
   expect decide(study, 150_000) == :no_room(none)
 }
 
+test "a short search fills the faces, and sees that one more antenna won't fit" (seed: u64) {
+  expect decide(model.full_study(seed, extra_antennas: 0), 10_000_000) is :fits(_)
+  expect decide(model.full_study(seed, extra_antennas: 1), 10_000_000) == :no_room(none)
+}
+
 // The claims mostly allow `undecided`, so this shows that a mast of this size gets an answer.
 test "a medium mast is settled, and the limit that it's said to need is just enough" (seed: u64) {
   study = model.medium_study(seed)
