@@ -74,7 +74,9 @@ It's **proved** that:
 
 These are **only tested**:
 - That the search gets to an answer. One that always stopped early would meet the proofs. Tests have
-  it settle generated masts of up to ten antennas, and place masts of 40 and 200.
+  it settle generated masts of up to ten antennas, and full ones whose antennas are about equally
+  long, and place masts of 40 and 200. A nearly full mast of 20 or more, with antennas of many
+  lengths, can stay "Undecided" even at ten times the default effort.
 - That where a new antenna fits with no moves, the offer is at least as light as that.
 - Everything in Python: the leverages, and the old rule's arrangement. The tests can't show that the
   stand-in's formula is the owner's.

@@ -9,6 +9,7 @@ import ./assignment { Assignment, Cell, is_assignment, total_cost }
 import ./rules { Spacing }
 import ./score { antenna_scores, are_weights, is_sum, score_of, weighted, wind_scores }
 import ./site { Antenna, Arrangement, Mount, Site }
+import ./slots { Slots }
 import ./stacks { Stack }
 import ./study { Study }
 
@@ -18,6 +19,7 @@ pub type Problem {
   pub readonly overload: Int,  // the least score of an arrangement that's over the load limit
   spacings: List<List<Spacing>>,
   stacks: List<Stack>,
+  slots: Slots?,
 }
   claim @overload == score.score_for(@study.site, @study.site.load_limit + 1, 0)
   claim every stack in @stacks { stacks.is_stack(stack, @spacings) }
@@ -32,7 +34,13 @@ pub fn Problem.new(study: Study) -> Problem {
   count = study.site.antennas.size
   spacings = List.filled_by(count, a => List.filled_by(count, b => rules.spacing(study.site, a, b)))
   overload = least_score(study.site, study.site.load_limit + 1)
-  Problem { study, overload, stacks: stacks.find_stacks(spacings), spacings }
+  Problem {
+    study,
+    overload,
+    spacings,
+    stacks: stacks.find_stacks(spacings),
+    slots: slots.find_slots(study.site),
+  }
 }
 
 // One newton metre counts for more than moving every antenna.
@@ -250,7 +258,7 @@ pub fn Partial.branches(edit self, problem: Problem, cutoff: Int) -> List<Branch
   }
 
   relaxed = @relax(problem) else return []
-  if @has_inseparable_pair(problem, relaxed) { return [] }
+  if @has_inseparable_pair(problem, relaxed) or @is_out_of_slots(problem) { return [] }
   bounds = @cell_bounds(problem, relaxed) else return []
   for row, edit cells in @rows { cells = cells_below(cells, bounds[row], cutoff) }
 
@@ -303,6 +311,25 @@ fn Partial.has_inseparable_pair(self, problem: Problem, relaxed: Assignment) -> 
 
 fn can_be_apart(spacing: Spacing, mounts: [Mount], cells: [Cell], other_cells: [Cell]) -> Bool {
   cells.any(here => other_cells.any(there => spacing.allows(mounts, here.column, there.column)))
+}
+
+// Says whether the waiting antennas are too long to all fit on the mounts that they have left.
+fn Partial.is_out_of_slots(self, problem: Problem) -> Bool {
+  proved require @is_sound(problem.study)
+  claim if result {
+    every rival: Arrangement { not @can_become(problem.study.site, rival) }
+  }
+
+  site = problem.study.site
+  face_slots = problem.slots else return false
+  slotted = face_slots.in_slots(site, @waiting, @rows)
+  prove every rival: Arrangement {
+    if @can_become(site, rival) { is_assignment(slotted, @picks(rival, slotted)) }
+  } by {
+    slotted_picks_are_an_assignment(self, problem.study, slotted, rival)
+  }
+
+  assignment.cheapest(slotted, 2 * site.mounts.size) is none
 }
 
 // Returns the cells whose bounds are below the cutoff.

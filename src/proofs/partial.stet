@@ -83,6 +83,35 @@ proof fn keeps_stacks_apart(
   }
 }
 
+// Nor do two of them share a slot.
+proof fn slotted_picks_are_an_assignment(
+  partial: Partial,
+  study: Study,
+  slotted: [List<Cell>],
+  rival: [Size?],
+) {
+  require partial.is_sound(study) and partial.can_become(study.site, rival)
+  require slots.shares_only_clashes(slotted, study.site, partial.waiting, partial.rows)
+  claim is_assignment(slotted, partial.picks(rival, slotted))
+
+  picks_are_an_assignment(partial, study, rival)
+  own = partial.picks(rival, partial.rows)
+  picks = partial.picks(rival, slotted)
+  prove every row, cell in picks { cell == slotted[row][partial.pick(rival, row)] }
+  prove every row, cell in own { cell == partial.rows[row][partial.pick(rival, row)] }
+  prove every a in 0..picks.size {
+    every b in 0..a {
+      rules.are_apart(
+        study.site,
+        partial.waiting[a],
+        own[a].column,
+        partial.waiting[b],
+        own[b].column,
+      )
+    }
+  }
+}
+
 // The rival's score is at least the average over the winds, of which each cell's cost is a share.
 proof fn picks_cost_no_more(partial: Partial, study: Study, rival: [Size?], placed: Int) {
   require partial.is_sound(study) and partial.can_become(study.site, rival)
