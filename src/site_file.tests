@@ -39,6 +39,17 @@ test "a site that contradicts itself is refused" {
   expect refusal(`["TV", "FM"]`, `["TV", "TV"]`) == "TV can't be separated from itself"
 }
 
+test "a name that's repeated in another spelling is refused" {
+  extra_face = `"faces": [{"name": "` + each("N ", "n") + `", "bearing_deg": 0, "mounts_m": [30]},`
+  expect refusal(`"faces": [`, extra_face) == "two faces are named N"
+  expect refusal(`"name": "Pager"`, `"name": " FM"`) == "two antennas are named  FM"
+
+  // An accent can be typed as part of its letter or after it. A name without it is another name.
+  accented = serra_json.replace(`"Link"`, `"R\u00e1dio"`)
+  expect parse(accented.replace(`"Pager"`, `"Ra\u0301dio"`)) fails InvalidSite { .. }
+  expect parse(accented.replace(`"Pager"`, `"Radio"`)).antennas.size == 6
+}
+
 test "a site with no wind is refused, since any load would pass" {
   expect parse(`{"load_limit_nm": 1, "winds": [], "faces": [], "antennas": []}`) fails InvalidSite {
     message: "list at least one wind",
