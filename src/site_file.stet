@@ -1,5 +1,6 @@
 // Reads a site from JSON, turning names into indexes. README.md describes the format.
 import json { Json }
+import unicode { name_key }
 import ./site {
   Antenna, Bearing, Dimensions, Extent, Height, LoadLimit, Mount, Pointing, Separation, Site, Speed,
   Standing, Tolerance, Wind,
@@ -221,7 +222,8 @@ spec fn describes_separation(
     and antennas.get(separation.second)?.name == entry.between.1
 }
 
-// Every name stands for just one thing, and the file doesn't contradict itself.
+// Every name stands for just one thing, however it's spelled, and the file doesn't contradict
+// itself.
 spec fn is_consistent(entry: SiteEntry) -> Bool {
   not entry.winds.is_empty()
     and are_distinct_faces(entry.faces)
@@ -235,12 +237,12 @@ spec fn is_consistent(entry: SiteEntry) -> Bool {
 }
 
 spec fn are_distinct_faces(faces: [FaceEntry]) -> Bool {
-  faces.all_distinct(face => face.name)
+  faces.all_distinct(face => name_key(face.name))
     and every face in faces { face.mounts_m.all_distinct(height => height) }
 }
 
 spec fn are_consistent_antennas(entries: [AntennaEntry], mounts: [Mount]) -> Bool {
-  entries.all_distinct(entry => entry.name) and every i, entry in entries {
+  entries.all_distinct(entry => name_key(entry.name)) and every i, entry in entries {
     if entry.today is some(today) {
       (any mount in mounts { names(today, mount) })
         and every earlier in 0..i { entries[earlier].today != today }
