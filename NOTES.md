@@ -40,4 +40,5 @@
 - Everything that moves comes down before anything goes up, so antennas can trade mounts.
 - When nothing is offered, the report gives the lightest load that was found, but not its arrangement.
 - A site is refused if it repeats an antenna's name, a face's name or a mount, or has two antennas on
-  one mount today.
+  one mount today. Names that differ only in case, in spaces at either end or in how an accent is
+  typed count as repeats. In `today` and `between`, a name has to be spelled just as it's listed.

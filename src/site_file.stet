@@ -72,7 +72,7 @@ fn read_mounts(faces: [FaceEntry]) -> List<Mount> {
 
   var mounts = List<Mount>()
   for index, face in faces {
-    if faces[..index].any(earlier => earlier.name == face.name) {
+    if faces[..index].any(earlier => name_key(earlier.name) == name_key(face.name)) {
       fail InvalidSite { message: "two faces are named {face.name}" }
     }
 
@@ -108,7 +108,7 @@ fn read_antennas(entries: [AntennaEntry], mounts: [Mount]) -> List<Antenna> {
     }
 
     for earlier in antennas {
-      if earlier.name == antenna.name {
+      if name_key(earlier.name) == name_key(antenna.name) {
         fail InvalidSite { message: "two antennas are named {antenna.name}" }
       }
 
