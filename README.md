@@ -67,9 +67,10 @@ It's **proved** that:
 - **"Undecided"** is said only if the search stopped early, with nothing that it could offer.
 - **The moves** name just the antennas whose mounts change, once each, with the right mounts. None of
   them is a fixed antenna.
-- **The report** opens with the right verdict, and exit codes 0 and 1 agree with it. Each mount and
-  load in its tables is that of the arrangement named above it, and each line of the moves has the
-  right antenna and mounts. The placement rules that are found broken, today and by the old rule, are
+- **The report** opens with the right verdict, and exit codes 0 and 1 agree with it. Apart from
+  `--help`, a run that prints no report exits with 2 or 4, unless it crashes. Each mount and load in
+  its tables is that of the arrangement named above it, and each line of the moves has the right
+  antenna and mounts. The placement rules that are found broken, today and by the old rule, are
   exactly those that are broken.
 
 These are **only tested**:

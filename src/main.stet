@@ -37,9 +37,10 @@ fn report_error(exit_code: u8, message: Str) -> u8 {
 }
 
 fn main() -> u8 {
-  // The site that's judged is the one in the file.
+  // The site that's judged is the one in the file, with the leverages that Python gave for it.
   claim before verdict.decide(study, _) {
-    any io.read(_, _) returned source { site_file.is_site_in(source, study.site) }
+    (any io.read(_, _) returned source { site_file.is_site_in(source, study.site) })
+      and legacy.study_site(study.site) returned study
   }
 
   // The report and the exit code give the verdict on that site.
@@ -56,6 +57,11 @@ fn main() -> u8 {
     result == exit_failed
       or (result == 0) == (answer is :fits(_)) and (result == 1) == (answer is :no_room(_))
   }
+
+  // Only a verdict whose report was printed exits with a verdict's code, apart from `--help`.
+  claim result is 2 | 4
+    or result == 0 and io.read never called
+    or verdict.decide returned _ and io.write_stdout returned _
 
   options = cli.read<Options>("mast") catch e { return cli.report(e) }
   source = io.read(options.site.path()) catch e { return report_error(exit_bad_input, "{e}") }
