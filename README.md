@@ -71,7 +71,8 @@ It's **proved** that:
   `--help`, a run that prints no report exits with 2 or 4, unless it crashes. Each mount and load in
   its tables is that of the arrangement named above it, and each line of the moves has the right
   antenna and mounts. The placement rules that are found broken, today and by the old rule, are
-  exactly those that are broken.
+  exactly those that are broken. It says "No moves are needed" only if no antenna's mount changes,
+  and "breaks no rule" only of an arrangement that breaks none and is within the limit.
 
 These are **only tested**:
 - That the search gets to an answer. One that always stopped early would meet the proofs. Tests have

@@ -2,7 +2,7 @@
 import unicode { Align }
 import ./rules { Breach }
 import ./site { Arrangement, Site }
-import ./study { Study, total_leverage, worst_leverage }
+import ./study { Study, is_within_limit, total_leverage, worst_leverage }
 import ./verdict { Move, Verdict }
 
 data Column { title: Text, arrangement: Arrangement }
@@ -18,6 +18,10 @@ pub fn report(study: Study, old_arrangement: Arrangement, answer: Verdict) -> Te
 
   claim before load_rows(shown, columns) {
     shown == study and are_columns(columns, study.site, old_arrangement, answer)
+  }
+
+  claim before moves_section(site, arrangement) {
+    site == study.site and answer is :fits(offer) and arrangement == offer.arrangement
   }
 
   claim before move_lines(site, moves) {
@@ -226,6 +230,10 @@ fn loads_row(title: Str, columns: [Column], cell: fn(Column) -> Text) -> List<Te
 // With everything taken down first, each stage of the work is a part of today's arrangement or of
 // the proposed one. So antennas can trade mounts, and no stage is heavier than both of those.
 fn moves_section(site: Site, arrangement: Arrangement) -> Text {
+  claim result.starts_with("No moves are needed.") == every i, antenna in site.antennas {
+    arrangement[i] is none or arrangement[i] == antenna.mount_today()
+  }
+
   moves = verdict.moves(site, arrangement)
   if moves.is_empty() { return "No moves are needed.\n" }
 
@@ -268,6 +276,9 @@ fn faults_section(
   arrangement: Arrangement,
   breaches: [Breach],
 ) -> Text {
+  claim (result == "{subject} breaks no rule.\n")
+    == (breaches.is_empty() and is_within_limit(study, arrangement))
+
   var faults = breaches.map(breach => describe(study.site, breach))
   excess = study.worst_load(arrangement) - study.site.load_limit
   if excess > 0 {
