@@ -16,10 +16,10 @@ sys.path.append(os.path.join(os.path.dirname(__file__), "..", "legacy"))
 import mast_calc
 
 
-def run(site):
+def run(site, *options):
     with open("site.json", "w") as file:
         json.dump(site, file)
-    done = subprocess.run([os.environ["PROGRAM"], "site.json"], capture_output=True, encoding="utf-8")
+    done = subprocess.run([os.environ["PROGRAM"], *options, "site.json"], capture_output=True, encoding="utf-8")
     assert done.stderr == "", done.stderr
     return done.returncode, done.stdout
 

@@ -44,9 +44,9 @@ def make_site(antenna_count, levels):
     }
 
 
-def run(site):
+def run(site, *options):
     """Returns the exit code and the report, whose tables and broken rules have been checked."""
-    code, report = expected.run(site)
+    code, report = expected.run(site, *options)
     expected.Mast(site).check_report(code, report)
     return code, report
 
@@ -120,6 +120,10 @@ for antenna_count, levels in [(40, 25), (200, 140)]:
 # On the larger mast, the search can't settle a limit that's just below the best that it finds.
 code, report = run({**site, "load_limit_nm": worst - 1})
 assert code == 3 and report.startswith("Undecided.") and "Proposed" not in report, report
+
+# Nor can it get as far as that best with a tenth of the effort.
+code, report = run({**site, "load_limit_nm": worst}, "--effort", "1")
+assert code == 3, report.splitlines()[:2]
 
 # Two new antennas need 30 m between them, and the mounts span only 28 m.
 site = make_site(12, 15)

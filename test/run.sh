@@ -26,5 +26,8 @@ diff "$examples/serra.txt" out
 expect_exit 2 "$PROGRAM" missing
 expect_text err 'no such file or folder'
 
+expect_exit 2 "$PROGRAM" --effort 0 "$examples/serra.json"
+expect_text err '--effort must be'
+
 expect_exit 0 "$PROGRAM" --help
 expect_text out usage
