@@ -5,14 +5,20 @@
    stand-in, written from the spec's description, and its formula is a guess. Put the real one in
    its place before relying on a load. The search needs a mast's load to be the sum of its
    antennas' loads, so a module in which antennas shelter each other wouldn't fit.
-2. **Is a separation vertical, or in a straight line?** It's taken as the difference in height
-   between two mounts, whatever their faces. That's the stricter reading.
+2. **How is a separation measured?** It's taken as the difference in height between two mounts,
+   whatever their faces, which is stricter than a straight line. But it's from centre to centre, so
+   two 2 m antennas that are 3 m apart have only 1 m between their tips. If your figures are from tip
+   to tip, add half of each antenna's length to them. A lowest useful height is for the centre too.
 3. **Can an antenna swivel on its mount?** It's taken that it can't: it points the way its face does.
 4. **Is a small saving worth a move?** The lightest arrangement wins, and the number of moves only
    settles ties. Mark an antenna as fixed to keep it where it is.
 5. **Does the old module move existing antennas?** "Everyone" is taken at its word: it places all
    but the fixed ones afresh. The moves are counted from where the antennas are today.
 6. **Does the limit include the bare mast?** It's taken as the allowance for antennas alone.
+7. **May two antennas on one face overlap in height?** The spec only forbids sharing a mount. It's
+   taken that they may not, so a mast with side-by-side brackets may be told that it has no room.
+8. **Should a fixed antenna that already breaks a rule turn every tenant away?** It does, since no
+   arrangement could keep the rules. The alternative is to let its existing faults stand.
 
 ## Rules that must always hold
 1. No two antennas are offered the same mount, and no antenna is left out.

@@ -31,12 +31,13 @@ a large or crowded mast the search may stop before it has ruled out a lighter ar
 
 ## The site file
 Start from [examples/serra.json](examples/serra.json). Lengths are in metres, to the millimetre, and
-bearings are in degrees clockwise from north, to a tenth. A field that isn't listed here is refused.
+bearings are in degrees clockwise from north, to a tenth, with north written as 0 and not 360. A
+field that isn't listed here is refused.
 
 | Field | Meaning |
 |-|-|
-| `load_limit_nm` | The most leverage that the antennas may put on the base, in whole newton metres. |
-| `winds` | At least one, each with `from_deg` and `speed_ms` (up to 150). |
+| `load_limit_nm` | The most leverage that the antennas may put on the base, in whole newton metres (up to 10¹²). |
+| `winds` | At least one, each with `from_deg` and `speed_ms` (to a hundredth, up to 150). |
 | `faces` | Each has a `name`, the `bearing_deg` that its antennas point to, and `mounts_m`, the heights of its mounts (up to 1000). |
 | `antennas` | Each has a `name`, a `tenant`, a `lowest_height_m`, and its upright `length_m`, `width_m` and `depth_m` (up to 30). |
 | … `points` | Optional. Its face has to be `within_deg` of this `bearing_deg`. |
