@@ -97,7 +97,6 @@ proof fn slotted_picks_are_an_assignment(
   picks_are_an_assignment(partial, study, rival)
   own = partial.picks(rival, partial.rows)
   picks = partial.picks(rival, slotted)
-  prove every row, cell in picks { cell == slotted[row][partial.pick(rival, row)] }
   prove every row, cell in own { cell == partial.rows[row][partial.pick(rival, row)] }
   prove every a in 0..picks.size {
     every b in 0..a {
