@@ -94,7 +94,14 @@ fn read_antennas(entries: [AntennaEntry], mounts: [Mount]) -> List<Antenna> {
   claim if succeeds { describe_antennas(entries, result, mounts) }
 
   var antennas = List<Antenna>()
-  for entry in entries {
+  for done, entry in entries {
+    // Antennas whose entries name the same mount get the same index, so a repeat is seen below.
+    invariant antennas.size == done
+      and every i, earlier in antennas { earlier.mount_today() == index_today(entries[i], mounts) }
+
+    invariant are_consistent_antennas(entries[..done], mounts)
+    invariant describe_antennas(entries[..done], antennas, mounts)
+
     antenna = Antenna {
       name: entry.name,
       tenant: entry.tenant,
@@ -210,6 +217,11 @@ spec fn describes_antenna(entry: AntennaEntry, antenna: Antenna, mounts: [Mount]
 
 spec fn names(entry: MountEntry, mount: Mount) -> Bool {
   mount.face == entry.face and mount.height == entry.height_m
+}
+
+spec fn index_today(entry: AntennaEntry, mounts: [Mount]) -> Int? {
+  today = try entry.today
+  mounts.find_where(mount => names(today, mount))
 }
 
 spec fn describes_separation(
