@@ -1,24 +1,10 @@
 # Notes
 
 ## Open questions for the owner
-1. **Where is the old Python module?** It didn't come with the spec. legacy/mast_calc.py is a
-   stand-in, written from the spec's description, and its formula is a guess. Put the real one in
-   its place before relying on a load. The search needs a mast's load to be the sum of its
-   antennas' loads, so a module in which antennas shelter each other wouldn't fit.
-2. **How is a separation measured?** It's taken as the difference in height between two mounts,
-   whatever their faces, which is stricter than a straight line. But it's from centre to centre, so
-   two 2 m antennas that are 3 m apart have only 1 m between their tips. If your figures are from tip
-   to tip, add half of each antenna's length to them. A lowest useful height is for the centre too.
-3. **Can an antenna swivel on its mount?** It's taken that it can't: it points the way its face does.
-4. **Is a small saving worth a move?** The lightest arrangement wins, and the number of moves only
-   settles ties. Mark an antenna as fixed to keep it where it is.
-5. **Does the old module move existing antennas?** "Everyone" is taken at its word: it places all
-   but the fixed ones afresh. The moves are counted from where the antennas are today.
-6. **Does the limit include the bare mast?** It's taken as the allowance for antennas alone.
-7. **May two antennas on one face overlap in height?** The spec only forbids sharing a mount. It's
-   taken that they may not, so a mast with side-by-side brackets may be told that it has no room.
-8. **Should a fixed antenna that already breaks a rule turn every tenant away?** It does, since no
-   arrangement could keep the rules. The alternative is to let its existing faults stand.
+None. But **legacy/mast_calc.py is still a stand-in,** written from the spec's description, and its
+formula is a guess. Put the real module in its place before relying on a load. The search needs a
+mast's load to be the sum of its antennas' loads, so a module in which antennas shelter each other
+wouldn't fit.
 
 ## Rules that must always hold
 1. No two antennas are offered the same mount, and no antenna is left out.
@@ -26,14 +12,23 @@
 3. An antenna that's marked fixed stays put.
 4. No antenna is offered a mount below its lowest useful height, or one that points the wrong way.
 5. An arrangement is offered only if it stays within the load limit for every listed wind.
-6. The owner is told that there's no room only if there really is none.
+6. The owner is told that there's no room only if there really is none, at any cost.
 7. The listed moves turn today's mast into the offered arrangement.
-8. An arrangement is called the lightest only if none is lighter.
-9. A limit that's said to be needed is enough for some arrangement.
+8. An arrangement is called the lightest only if none is lighter, the lightest within a budget only
+   if none within it is lighter, and the cheapest only if none within the limit is cheaper.
+9. A limit or a budget that's said to be needed is enough for some arrangement.
 10. A mast that keeps every rule today, with nothing to install, has room, and is never offered a
     heavier arrangement.
+11. An offer never costs more than the budget, and its printed cost is exactly that of its listed
+    moves.
+12. "Over budget" is said only if there is room, and none of it is within the budget.
 
 ## Other rules
+- A separation is the difference in height between two mounts, whatever their faces. It's from centre
+  to centre, and a lowest useful height is for the centre too.
+- An antenna can't swivel: it points the way its face does. Two on one face may not overlap.
+- The load limit is for the antennas alone, without the bare mast.
+- The old rule places all but the fixed antennas afresh. Moves are counted from where they are today.
 - The old rule takes the antennas in the file's order, and of equally high mounts takes the first
   that's listed. An antenna for which it has no mount is shown as `-`, and adds no load.
 - The old rule's arrangement and today's are always printed, each with every rule that it breaks,
@@ -48,3 +43,16 @@
 - A site is refused if it repeats an antenna's name, a face's name or a mount, or has two antennas on
   one mount today. Names that differ only in case, in spaces at either end or in how an accent is
   typed count as repeats. In `today` and `between`, a name has to be spelled just as it's listed.
+- An arrangement costs the `move_cost` of each antenna that moves, and once the `outage_cost` of each
+  tenant with a move. Installing is free, and is no outage. Tenants' names that differ only in those
+  three ways are one tenant.
+- A site is refused, whatever the options, if it gives a new antenna a `move_cost` (even 0), lists a
+  tenant twice, or lists one with no antenna. A fixed antenna may have a `move_cost`.
+- With no option the lightest arrangement wins, then the fewest moves, whatever the costs. With
+  `--cheapest` it's the cheapest, the lightest, then the fewest moves. With `--budget` it's the
+  lightest within the budget, the cheapest, then the fewest moves. A budget may be met exactly.
+- With either option, an offer is said to be the best only once its ties are settled too. Its cost is
+  printed even if nothing moves, and a tenant whose moves are free still has a line.
+- Where no arrangement keeps the rules and the limit, the options don't change the report.
+- If nothing is within the budget, but the search can't tell whether more money would find room, it's
+  "Undecided" and not "Over budget".
