@@ -43,9 +43,12 @@ field that isn't listed here is refused.
 | … `points` | Optional. Its face has to be `within_deg` of this `bearing_deg`. |
 | … `today` | The `face` and `height_m` of its mount. Leave it out for a new antenna. |
 | … `fixed` | Optional. `true` keeps it where it is today. |
+| … `move_cost` | Optional, and only with `today`. What it costs to move it, which is 1 by default. |
+| `tenants` | Optional. Each has a `name` and an `outage_cost`, which is paid once if any of its antennas move. An unlisted tenant's is 0. |
 | `separations` | Optional. Each is `between` two antennas, whose heights have to differ by `distance_m` or more, on any faces. |
 
-An antenna is centred on its mount, and two on the same face may not overlap.
+An antenna is centred on its mount, and two on the same face may not overlap. Costs are whole numbers
+from 0 to 1000000000, and [examples/ipe.json](examples/ipe.json) has some.
 
 ## What's proved, and what isn't
 The proofs hold for a mast of any size and any `--effort`. They're about runs that finish, and don't

@@ -1,3 +1,4 @@
 // Sites for the other modules' tests.
 
 pub const serra_json: Str = embed "../examples/serra.json"
+pub const ipe_json: Str = embed "../examples/ipe.json"  // This one has costs.

@@ -12,6 +12,9 @@ pub type Speed = MetresPerSecond where 0 <= it <= 150
 pub type LoadLimit = Int where 0 <= it <= 1_000_000_000_000  // in newton metres
 pub type Leverage = Int where 0 <= it <= 100_000_000_000     // one antenna's load, in newton metres
 
+pub type Cost = Int where 0 <= it <= 1_000_000_000
+pub const default_move_cost: Cost = 1
+
 pub type Bearing = Degrees where 0 <= it < 360  // clockwise from north
 pub type Tolerance = Degrees where 0 <= it <= 180
 
@@ -33,7 +36,11 @@ pub data Antenna {
   lowest_height: Height,
   pointing: Pointing?,  // This is none if any face will do.
   standing: Standing,
+  move_cost: Cost = default_move_cost,
 }
+
+// What it costs to take a listed tenant off the air, by moving any of these antennas.
+pub data Outage { antennas: List<Size>, cost: Cost }
 
 // The least difference in height between two antennas, which are indexes into the site's antennas.
 pub data Separation { first: Size, second: Size, distance: Height }
@@ -44,6 +51,7 @@ pub data Site {
   mounts: List<Mount>,
   antennas: List<Antenna>,
   separations: List<Separation>,
+  outages: List<Outage> = [],
 } where not winds.is_empty()
 
 // Each antenna's mount, as an index into the site's mounts, or none if it isn't on the mast.

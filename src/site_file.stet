@@ -2,8 +2,8 @@
 import json { Json }
 import unicode { name_key }
 import ./site {
-  Antenna, Bearing, Dimensions, Extent, Height, LoadLimit, Mount, Pointing, Separation, Site, Speed,
-  Standing, Tolerance, Wind,
+  Antenna, Bearing, Cost, Dimensions, Extent, Height, LoadLimit, Mount, Outage, Pointing,
+  Separation, Site, Speed, Standing, Tolerance, Wind, default_move_cost,
 }
 
 // A name is printed in the report, where a control character could fake a line.
@@ -17,6 +17,7 @@ data SiteEntry is Json {
   faces: List<FaceEntry>,
   antennas: List<AntennaEntry>,
   separations: List<SeparationEntry> = [],
+  tenants: List<TenantEntry> = [],
 }
 
 data WindEntry { from_deg: Bearing, speed_ms: Speed }
@@ -24,6 +25,7 @@ data FaceEntry { name: Name, bearing_deg: Bearing, mounts_m: List<Height> }
 data PointingEntry { bearing_deg: Bearing, within_deg: Tolerance }
 data MountEntry { face: Name, height_m: Height }
 data SeparationEntry { between: (Name, Name), distance_m: Height }
+data TenantEntry { name: Name, outage_cost: Cost }
 
 data AntennaEntry {
   name: Name,
@@ -35,6 +37,7 @@ data AntennaEntry {
   points: PointingEntry?,
   today: MountEntry?,
   fixed: Bool = false,
+  move_cost: Cost?,
 }
 
 pub data InvalidSite { message: Text }
@@ -62,8 +65,9 @@ fn read_site(entry: SiteEntry) -> Site {
   antennas = read_antennas(entry.antennas, mounts)
   var separations = List<Separation>()
   for separation in entry.separations { separations.push(read_separation(separation, antennas)) }
+  outages = read_outages(entry.tenants, entry.antennas)
 
-  Site { load_limit: entry.load_limit_nm, winds, mounts, antennas, separations }
+  Site { load_limit: entry.load_limit_nm, winds, mounts, antennas, separations, outages }
 }
 
 fn read_mounts(faces: [FaceEntry]) -> List<Mount> {
@@ -112,6 +116,7 @@ fn read_antennas(entries: [AntennaEntry], mounts: [Mount]) -> List<Antenna> {
         tolerance: it.within_deg,
       }),
       standing: read_standing(entry, mounts),
+      move_cost: entry.move_cost else default_move_cost,
     }
 
     for earlier in antennas {
@@ -134,8 +139,12 @@ fn read_antennas(entries: [AntennaEntry], mounts: [Mount]) -> List<Antenna> {
 
 fn read_standing(entry: AntennaEntry, mounts: [Mount]) -> Standing {
   today = entry.today else {
-    if not entry.fixed { return :new }
-    fail InvalidSite { message: "{entry.name} is fixed, so say where it is today" }
+    if entry.fixed {
+      fail InvalidSite { message: "{entry.name} is fixed, so say where it is today" }
+    }
+
+    if entry.move_cost is none { return :new }
+    fail InvalidSite { message: "{entry.name} is new, so it can't have a move_cost" }
   }
 
   mount = mounts.find_where(mount => mount.face == today.face and mount.height == today.height_m)
@@ -156,6 +165,29 @@ fn read_separation(entry: SeparationEntry, antennas: [Antenna]) -> Separation {
 fn find_antenna(name: Str, antennas: [Antenna]) -> Size {
   antennas.find_where(antenna => antenna.name == name)
     else fail InvalidSite { message: "a separation names {name}, which isn't an antenna" }
+}
+
+fn read_outages(tenants: [TenantEntry], antennas: [AntennaEntry]) -> List<Outage> {
+  claim succeeds == are_consistent_tenants(tenants, antennas)
+  claim if succeeds { describe_outages(tenants, result, antennas) }
+
+  var outages = List<Outage>()
+  for done, tenant in tenants {
+    if tenants[..done].any(earlier => name_key(earlier.name) == name_key(tenant.name)) {
+      fail InvalidSite { message: "tenant {tenant.name} is listed twice" }
+    }
+
+    owned = List
+      .filled_by(antennas.size, index => Size(index))
+      .filter(index => name_key(antennas[index].tenant) == name_key(tenant.name))
+    if owned.is_empty() {
+      fail InvalidSite { message: "tenant {tenant.name} has no antenna" }
+    }
+
+    outages.push(Outage { antennas: owned, cost: tenant.outage_cost })
+  }
+
+  outages
 }
 
 // The rest says what a file means, for the claims. It's kept apart from the code on purpose.
@@ -180,6 +212,7 @@ spec fn describes(entry: SiteEntry, site: Site) -> Bool {
     })
     and site.mounts == listed_mounts(entry.faces)
     and describe_antennas(entry.antennas, site.antennas, site.mounts)
+    and describe_outages(entry.tenants, site.outages, entry.antennas)
     and site.separations.size == entry.separations.size
     and every i, separation in site.separations {
       describes_separation(entry.separations[i], separation, site.antennas)
@@ -206,6 +239,7 @@ spec fn describes_antenna(entry: AntennaEntry, antenna: Antenna, mounts: [Mount]
     and antenna.lowest_height == entry.lowest_height_m
     and antenna.pointing?.bearing == entry.points?.bearing_deg
     and antenna.pointing?.tolerance == entry.points?.within_deg
+    and antenna.move_cost == (entry.move_cost else 1)
     and entry.fixed == (antenna.standing is :fixed(_))
     and match antenna.standing {
       :new => entry.today is none
@@ -234,12 +268,32 @@ spec fn describes_separation(
     and antennas.get(separation.second)?.name == entry.between.1
 }
 
+// Each listed tenant's outage has just that tenant's antennas, however they spell its name.
+spec fn describe_outages(
+  tenants: [TenantEntry],
+  outages: [Outage],
+  antennas: [AntennaEntry],
+) -> Bool {
+  outages.size == tenants.size and every i, outage in outages {
+    outage.cost == tenants[i].outage_cost
+      and (every index in outage.antennas { index < antennas.size })
+      and every index, antenna in antennas {
+        outage.antennas.has(index) == owns(tenants[i], antenna)
+      }
+  }
+}
+
+spec fn owns(tenant: TenantEntry, antenna: AntennaEntry) -> Bool {
+  name_key(antenna.tenant) == name_key(tenant.name)
+}
+
 // Every name stands for just one thing, however it's spelled, and the file doesn't contradict
 // itself.
 spec fn is_consistent(entry: SiteEntry) -> Bool {
   not entry.winds.is_empty()
     and are_distinct_faces(entry.faces)
     and are_consistent_antennas(entry.antennas, listed_mounts(entry.faces))
+    and are_consistent_tenants(entry.tenants, entry.antennas)
     and every separation in entry.separations {
       (first, second) = separation.between
       first != second
@@ -259,7 +313,13 @@ spec fn are_consistent_antennas(entries: [AntennaEntry], mounts: [Mount]) -> Boo
       (any mount in mounts { names(today, mount) })
         and every earlier in 0..i { entries[earlier].today != today }
     } else {
-      not entry.fixed
+      not entry.fixed and entry.move_cost is none
     }
+  }
+}
+
+spec fn are_consistent_tenants(tenants: [TenantEntry], antennas: [AntennaEntry]) -> Bool {
+  tenants.all_distinct(tenant => name_key(tenant.name)) and every tenant in tenants {
+    any antenna in antennas { owns(tenant, antenna) }
   }
 }

@@ -1,8 +1,8 @@
-import ./samples { serra_json }
+import ./samples { ipe_json, serra_json }
 
 // Returns the message with which the example is refused after one edit.
-fn refusal(before: Str, after: Str) -> Text {
-  _ = parse(serra_json.replace(before, after)) catch e { return e.message }
+fn refusal(before: Str, after: Str, example: Str = serra_json) -> Text {
+  _ = parse(example.replace(before, after)) catch e { return e.message }
   "accepted"
 }
 
@@ -68,6 +68,48 @@ test "a value that's out of range is refused, by its path" {
   expect refusal(`"from_deg": 90`, `"from_deg": 360`).contains("winds[1].from_deg")
   expect refusal(`"distance_m": 10`, `"distance_m": -1`).contains("separations[0].distance_m")
   expect refusal("Pager", each(" ", `a\nb`, `a\rb`, `\u001b`)).contains("antennas[3].name")
+}
+
+test "costs reach the site, and a tenant has its antennas however they spell its name" {
+  site = parse(ipe_json.replace("RÁDIO IPÊ", each("RÁDIO IPÊ", " Rádio Ipê ", `Ra\u0301dio Ipê`)))
+  expect site.antennas[..3].map(antenna => antenna.move_cost) == [2000, 3000, 1500]
+  expect site.outages == [
+    Outage { antennas: [1, 2], cost: 5000 },
+    Outage { antennas: [0], cost: 8000 },
+    Outage { antennas: [3], cost: 700 },
+  ]
+
+  expect parse(ipe_json.replace("RÁDIO IPÊ", "Radio Ipe")).outages[0].antennas == [1]
+}
+
+test "a move costs 1 and an outage nothing, unless the file says otherwise" {
+  site = parse(serra_json)
+  expect site.antennas.all(antenna => antenna.move_cost == 1) and site.outages.is_empty()
+  expect refusal(`"fixed": true`, `"fixed": true, "move_cost": 5`) == "accepted"
+}
+
+test "a cost that could never be paid, or is given twice, is refused by name" {
+  with_cost = `"name": "Cell", "move_cost": ` + each("0", "1")
+  expect refusal(`"name": "Cell"`, with_cost, ipe_json)
+    == "Cell is new, so it can't have a move_cost"
+  expect refusal(`"name": "TV Serra"`, `"name": "rádio ipê "`, ipe_json)
+    == "tenant rádio ipê  is listed twice"
+  expect refusal(`"name": "TV Serra"`, `"name": "TV Sierra"`, ipe_json)
+    == "tenant TV Sierra has no antenna"
+}
+
+test "a cost is a whole number from 0 to a billion" {
+  for cost in ["0", "1000000000"] {
+    expect refusal("2000", cost, ipe_json) == "accepted"
+      and refusal("8000", cost, ipe_json) == "accepted"
+  }
+
+  for cost in ["-1", "1000000001", "1.5"] {
+    expect refusal("2000", cost, ipe_json).contains("antennas[0].move_cost")
+    expect refusal("8000", cost, ipe_json).contains("tenants[1].outage_cost")
+  }
+
+  expect refusal(`, "outage_cost": 8000`, "", ipe_json).contains("outage_cost")
 }
 
 test "damaged input is read or refused, without a panic" (position: u16, new_byte: u8?) {
