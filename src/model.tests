@@ -2,8 +2,8 @@
 // from the words of SPEC.md and README.md, and calls none of the program's rules.
 import random
 import ./site {
-  Antenna, Arrangement, Dimensions, Leverage, Metres, Mount, Pointing, Separation, Site, Standing,
-  Wind,
+  Antenna, Arrangement, Dimensions, Leverage, Metres, Mount, Outage, Pointing, Separation, Site,
+  Standing, Wind,
 }
 import ./study { Study }
 
@@ -171,6 +171,33 @@ pub fn load_and_moves(study: Study, arrangement: Arrangement) -> (Int, Int) {
   }
 
   (loads.max() else panic("a site has a wind"), moves)
+}
+
+pub fn cost(site: Site, arrangement: Arrangement) -> Int {
+  var total = 0, unpaid = copy site.outages
+  for index, antenna in site.antennas {
+    if antenna.standing is :new or arrangement[index] == antenna.mount_today() { continue }
+    total += antenna.move_cost
+    if unpaid.find_where(outage => outage.antennas.has(index)) is some(tenant) {
+      total += unpaid.remove(tenant).cost
+    }
+  }
+
+  total
+}
+
+// Shares the antennas among three listed tenants and an unlisted one. The costs are often tiny, to
+// make ties and free moves, and sometimes as great as they may be.
+pub fn with_costs(study: Study, seed: u64) -> Study {
+  var rng = random.new(~seed), site = copy study.site
+  most = [1, 3, 1000, 1_000_000_000][rng.below(4)]
+  site.outages = List.filled_by(3, _ => Outage { antennas: [], cost: rng.between(0, most) })
+  for index, edit antenna in site.antennas {
+    antenna.move_cost = rng.between(0, most)
+    if edit site.outages.get(rng.below(4)) is some(outage) { outage.antennas.push(index) }
+  }
+
+  Study.of(site, study.leverages) else panic("only the costs changed")
 }
 
 pub fn with_limit(study: Study, load_limit: Int) -> Study {

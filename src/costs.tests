@@ -1,0 +1,19 @@
+import ./model
+import ./samples { ipe_json }
+import ./site_file
+
+// Today TV, FM and Link are on the mounts 8, 6 and 4, and Cell is new.
+test "a tenant's outage is paid once, and installing is free" {
+  site = site_file.parse(ipe_json)
+  expect of(site, [8, 6, 4, 2]) == 0
+  expect of(site, [8, 6, 1, 2]) == 5000 + 1500
+  expect of(site, [8, 3, 1, 2]) == 5000 + 3000 + 1500
+  expect of(site, [5, 6, 1, 2]) == 8000 + 2000 + 5000 + 1500
+}
+
+test "every arrangement costs what the model says" (seed: u64) {
+  site = model.with_costs(model.small_study(seed), seed).site
+  for arrangement in model.every_arrangement(site) {
+    expect of(site, arrangement) == model.cost(site, arrangement)
+  }
+}
