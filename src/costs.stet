@@ -19,17 +19,17 @@ pub fn of_moving(site: Site, is_moved: [Bool]) -> Int {
   total
 }
 
+pub fn of_also_moving(site: Site, is_moved: [Bool], antenna: Size) -> Int {
+  var with_it = copy is_moved
+  with_it[antenna] = true
+  of_moving(site, with_it)
+}
+
 pub fn of(site: Site, arrangement: Arrangement) -> Int {
   require arrangement.size == site.antennas.size
   claim result == cost_of(site, arrangement)
 
-  is_moved = List.filled_by(arrangement.size, antenna => {
-    site.antennas[antenna].mount_today() is some(home)
-      and arrangement[antenna] is some(mount)
-      and mount != home
-  })
-
-  of_moving(site, is_moved)
+  of_moving(site, site.moved_in(arrangement))
 }
 
 pub spec fn cost_of(site: Site, arrangement: [Size?]) -> Int {

@@ -200,6 +200,17 @@ pub fn with_costs(study: Study, seed: u64) -> Study {
   Study.of(site, study.leverages) else panic("only the costs changed")
 }
 
+// Nothing, plenty, and what some arrangements cost, with one less than each of those.
+pub fn telling_budgets(study: Study, seed: u64) -> List<Int> {
+  var rng = random.new(seed), budgets: List<Int> = [0, 1_000_000_000_000]
+  all_costs = Set.of(every_arrangement(study.site).map(it => cost(study.site, it))).keys()
+  for exact in rng.sample(all_costs, min(4, all_costs.size)) {
+    budgets += [exact, max(exact - 1, 0)]
+  }
+
+  budgets
+}
+
 pub fn with_limit(study: Study, load_limit: Int) -> Study {
   Study.of(Site { ..study.site, load_limit }, study.leverages) else panic("only the limit changed")
 }

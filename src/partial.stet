@@ -3,9 +3,10 @@
 // A score orders arrangements by their worst load, and then by their number of moves. It's the
 // greatest of one sum for each wind, so a weighted average of those sums is never more than it.
 // The least such average, if spacing is ignored, is an assignment problem.
-part proofs/partial
+part partial_costs, proofs/partial
 
 import ./assignment { Assignment, Cell, is_assignment, total_cost }
+import ./costs
 import ./rules { Spacing }
 import ./score { antenna_scores, are_weights, is_sum, score_of, weighted, wind_scores }
 import ./site { Antenna, Arrangement, Mount, Site }
@@ -54,6 +55,11 @@ fn Problem.add_scores(self, edit totals: [Int], antenna: Size, mount: Size) {
   for wind, leverage in @study.leverages[antenna][mount] {
     totals[wind] += least_score(@study.site, leverage) + if is_move { 1 } else { 0 }
   }
+}
+
+pub fn Problem.score(self, arrangement: Arrangement) -> Int {
+  moves = @study.site.moved_in(arrangement).count(is_moved => is_moved)
+  least_score(@study.site, @study.worst_load(arrangement)) + moves
 }
 
 pub type Partial {

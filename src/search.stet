@@ -1,5 +1,6 @@
 // Looks for the arrangement with the least load, and then the fewest moves, by branch and bound.
 import random
+import ./costs
 import ./partial { Partial, Problem }
 import ./rules
 import ./score { is_as_good, score_of }
@@ -28,16 +29,7 @@ pub fn search(study: Study, work: Size) -> Findings {
   problem = Problem(study)
   var searcher = Searcher { problem, work_left: work }, empty = Partial(problem)
   searcher.tune(edit empty)
-  searcher.explore_without_moves(empty, work / 20)
-
-  // The limit is ignored at first, since an arrangement that's too heavy can still be improved.
-  // On a very large site, placing each antenna once takes more than this pass's usual share.
-  one_descent = study.site.antennas.size * empty.work(problem) / 2
-  var is_complete = searcher.explore(empty, min(max(work / 4, one_descent), searcher.work_left))
-  if not is_complete {
-    searcher.improve(empty, searcher.work_left * 2 / 3)
-    is_complete = searcher.explore_within_limit(empty)
-  }
+  is_complete = searcher.lighten(empty, work)
 
   prove every rival: Arrangement {
     if (is_complete or study.site.is_today(rival))
@@ -53,6 +45,15 @@ pub fn search(study: Study, work: Size) -> Findings {
   Findings { best: searcher.best, is_complete }
 }
 
+// Like `search`, among the arrangements that cost no more than the budget. It improves on `start`,
+// which has to be one of those.
+pub fn lightest_within(problem: Problem, budget: Int, start: Arrangement?, work: Size) -> Findings {
+  var searcher = Searcher { problem, work_left: work, budget }
+  if start is some(known) { searcher.consider(known, problem.score(known)) }
+  is_complete = searcher.lighten(Partial(problem), work)
+  Findings { best: searcher.best, is_complete }
+}
+
 const tuning_rounds = 30
 const largest_group = 14
 const groups_without_gain = 1000
@@ -62,6 +63,7 @@ type Searcher {
   work_left: Int,
   best: Arrangement? = none,
   cutoff: Int = Int.max_value(),  // Only a lower score than this is of interest.
+  budget: Int? = none,            // Nor is a greater cost than this.
 }
   claim if @best is some(best) { rules.keeps_rules(@problem.study.site, best) }
   // The cutoff only shuts out what's over the limit, or no better than the best so far.
@@ -83,13 +85,33 @@ fn Searcher.tune(edit self, edit partial: Partial) {
   partial.tune(@problem, tuning_rounds)
 }
 
+fn Searcher.lighten(edit self, empty: Partial, work: Size) -> Bool {
+  @explore_without_moves(empty, work / 20)
+
+  // The limit is ignored at first, since an arrangement that's too heavy can still be improved.
+  // On a very large site, placing each antenna once takes more than this pass's usual share.
+  one_descent = @problem.study.site.antennas.size * empty.work(@problem) / 2
+  if @explore(empty, min(max(work / 4, one_descent), @work_left)) { return true }
+
+  @improve(empty, @work_left * 2 / 3)
+  @explore_within_limit(empty)
+}
+
+// Keeps a finished arrangement, if it's of interest.
+fn Searcher.consider(edit self, arrangement: Arrangement, score: Int) {
+  if score >= @cutoff { return }
+  if @budget is some(budget) and costs.of(@problem.study.site, arrangement) > budget { return }
+  @best = arrangement
+  @cutoff = score
+}
+
 // Tries every way to finish `start` that could score below the cutoff. Returns false if that
 // would take more than the allowed work.
 fn Searcher.explore(edit self, take start: Partial, allowance: Int) -> Bool {
   proved require start.is_sound(@problem.study)
   claim if result { @has_exhausted(start) }
 
-  @descend(start, @work_left - allowance)
+  @choose_moves(start, @work_left - allowance)
 }
 
 // Leaves each antenna where it is today, if the rules allow that, and places the others around
@@ -130,6 +152,29 @@ fn Searcher.explore_within_limit(edit self, start: Partial) -> Bool {
   @explore(start, @work_left)
 }
 
+// While the budget could run out, this settles which antennas move before it asks where to. There
+// are far fewer ways to choose two antennas than to choose two moves.
+fn Searcher.choose_moves(edit self, take partial: Partial, stop_at: Int) -> Bool {
+  budget = @budget else return @descend(partial, stop_at)
+  if partial.final_score() is not none { return @descend(partial, stop_at) }
+  if @work_left <= stop_at { return false }
+
+  site = @problem.study.site
+  @work_left -= partial.work(@problem)
+  if not partial.keep_within(@problem, budget) { return true }
+  if partial.greatest_cost(site) <= budget {
+    @tune(edit partial)
+    return @descend(partial, stop_at)
+  }
+
+  antenna = partial.next_undecided(site) else return @descend(partial, stop_at)
+  home = site.antennas[antenna].mount_today() else panic("a new antenna isn't undecided")
+  var staying = copy partial
+  staying.place(@problem, antenna, home)
+  partial.forbid(antenna, home)
+  @choose_moves(staying, stop_at) and @choose_moves(partial, stop_at)
+}
+
 fn Searcher.descend(edit self, take partial: Partial, stop_at: Int) -> Bool {
   proved require partial.is_sound(@problem.study)
   claim @problem == old @problem and @cutoff <= old @cutoff
@@ -137,11 +182,7 @@ fn Searcher.descend(edit self, take partial: Partial, stop_at: Int) -> Bool {
   claim if every place in (old partial).arrangement { place is not none } { result }
 
   if partial.final_score() is some(score) {
-    if score < @cutoff {
-      @best = partial.arrangement
-      @cutoff = score
-    }
-
+    @consider(partial.arrangement, score)
     return true
   }
 

@@ -40,3 +40,19 @@ test "the last pass finds an arrangement that's exactly at the limit, and none a
       == if load_limit == least.0 { least } else { none }
   }
 }
+
+test "within a budget, the search finds the least load, and then the fewest moves" (seed: u64) {
+  study = model.with_costs(model.small_study(seed), seed)
+  valid = model.every_arrangement(study.site)
+  for budget in model.telling_budgets(study, seed) {
+    affordable = valid.filter(arrangement => model.cost(study.site, arrangement) <= budget)
+    worst = affordable.max_by(arrangement => model.load_and_moves(study, arrangement))
+    for start in [none, worst] {
+      findings = lightest_within(Problem(study), budget, start, ample_work)
+      expect findings.is_complete
+      expect findings.best.map(best => model.load_and_moves(study, best))
+        == affordable.map(arrangement => model.load_and_moves(study, arrangement)).min()
+      if findings.best is some(best) { expect affordable.has(best) }
+    }
+  }
+}

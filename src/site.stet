@@ -65,6 +65,15 @@ pub fn Site.can_hold(self, arrangement: Arrangement) -> Bool {
 
 pub fn Site.today(self) -> Arrangement { @antennas.map(antenna => antenna.mount_today()) }
 
+// Marks the antennas that an arrangement moves. Installing a new one isn't a move.
+pub fn Site.moved_in(self, arrangement: Arrangement) -> List<Bool> {
+  List.filled_by(@antennas.size, antenna => {
+    @antennas[antenna].mount_today() is some(home)
+      and arrangement[antenna] is some(mount)
+      and mount != home
+  })
+}
+
 pub spec fn Site.is_today(self, arrangement: [Size?]) -> Bool {
   arrangement.size == @antennas.size
     and every i, antenna in @antennas { arrangement[i] == antenna.mount_today() }
