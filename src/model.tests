@@ -200,15 +200,20 @@ pub fn with_costs(study: Study, seed: u64) -> Study {
   Study.of(site, study.leverages) else panic("only the costs changed")
 }
 
-// Nothing, plenty, and what some arrangements cost, with one less than each of those.
 pub fn telling_budgets(study: Study, seed: u64) -> List<Int> {
-  var rng = random.new(seed), budgets: List<Int> = [0, 1_000_000_000_000]
-  all_costs = Set.of(every_arrangement(study.site).map(it => cost(study.site, it))).keys()
-  for exact in rng.sample(all_costs, min(4, all_costs.size)) {
-    budgets += [exact, max(exact - 1, 0)]
-  }
+  around(every_arrangement(study.site).map(arrangement => cost(study.site, arrangement)), seed)
+}
 
-  budgets
+pub fn telling_limits(study: Study, seed: u64) -> List<Int> {
+  around(every_arrangement(study.site).map(it => load_and_moves(study, it).0), seed)
+}
+
+// Nothing, plenty, and some of the values, with one less than each of those.
+fn around(values: [Int], seed: u64) -> List<Int> {
+  var rng = random.new(seed), chosen: List<Int> = [0, 1_000_000_000_000]
+  distinct = Set.of(values).keys()
+  for exact in rng.sample(distinct, min(4, distinct.size)) { chosen += [exact, max(exact - 1, 0)] }
+  chosen
 }
 
 pub fn with_limit(study: Study, load_limit: Int) -> Study {

@@ -45,7 +45,7 @@ pub fn Problem.new(study: Study) -> Problem {
 }
 
 // One newton metre counts for more than moving every antenna.
-fn least_score(site: Site, load: Int) -> Int { load * (site.antennas.size + 1) }
+pub fn least_score(site: Site, load: Int) -> Int { load * (site.antennas.size + 1) }
 
 fn Problem.add_scores(self, edit totals: [Int], antenna: Size, mount: Size) {
   proved require totals.size == @study.site.winds.size

@@ -1,7 +1,7 @@
 // Looks for the arrangement with the least load, and then the fewest moves, by branch and bound.
 import random
 import ./costs
-import ./partial { Partial, Problem }
+import ./partial { Partial, Problem, least_score }
 import ./rules
 import ./score { is_as_good, score_of }
 import ./site { Arrangement }
@@ -54,12 +54,37 @@ pub fn lightest_within(problem: Problem, budget: Int, start: Arrangement?, work:
   Findings { best: searcher.best, is_complete }
 }
 
+// Looks for the least cost among the arrangements whose load is `load_limit` or less, without
+// regard to ties. It improves on `start`, which has to be one of those.
+pub fn cheapest_within(
+  problem: Problem,
+  load_limit: Int,
+  start: Arrangement?,
+  work: Size,
+) -> Findings {
+  site = problem.study.site
+  var searcher = Searcher {
+    problem,
+    aim: :cheaper,
+    work_left: work,
+    cutoff: least_score(site, load_limit + 1),
+  }
+
+  if start is some(known) { searcher.consider(known, problem.score(known)) }
+  is_complete = searcher.cheapen(Partial(problem), work)
+  Findings { best: searcher.best, is_complete }
+}
+
 const tuning_rounds = 30
 const largest_group = 14
 const groups_without_gain = 1000
 
+// Each arrangement that's found lowers either the cutoff or the budget.
+type Aim = lighter | cheaper
+
 type Searcher {
   problem: read Problem,
+  aim: Aim = :lighter,
   work_left: Int,
   best: Arrangement? = none,
   cutoff: Int = Int.max_value(),  // Only a lower score than this is of interest.
@@ -97,12 +122,44 @@ fn Searcher.lighten(edit self, empty: Partial, work: Size) -> Bool {
   @explore_within_limit(empty)
 }
 
+fn Searcher.cheapen(edit self, empty: Partial, work: Size) -> Bool {
+  @explore_without_moves(empty, work / 20)
+  @try_small_budgets(empty, @work_left / 2)
+  if @explore(empty, @work_left / 3) { return true }
+
+  @improve(empty, @work_left * 2 / 3)
+  @explore(empty, @work_left)
+}
+
+// A small budget leaves few ways to choose the moves, so a cheap arrangement is found sooner by
+// doubling a budget than by lowering one.
+fn Searcher.try_small_budgets(edit self, empty: Partial, allowance: Int) {
+  stop_at = @work_left - allowance
+  (best, budget) = (@best, @budget)
+  site = @problem.study.site
+  nothing = List.filled(site.antennas.size, false)
+  single_moves =
+    List.filled_by(nothing.size, antenna => costs.of_also_moving(site, nothing, antenna))
+  var trial = single_moves.filter(cost => cost > 0).min() else return
+  while trial < (budget else costs.of_moving(site, List.filled(nothing.size, true))) {
+    @budget = trial
+    is_exhausted = @explore(empty, @work_left - stop_at)
+    if @best != best { return }
+    @budget = budget
+    if not is_exhausted { return }
+    trial *= 2
+  }
+}
+
 // Keeps a finished arrangement, if it's of interest.
 fn Searcher.consider(edit self, arrangement: Arrangement, score: Int) {
   if score >= @cutoff { return }
   if @budget is some(budget) and costs.of(@problem.study.site, arrangement) > budget { return }
   @best = arrangement
-  @cutoff = score
+  match @aim {
+    :lighter => @cutoff = score
+    :cheaper => @budget = costs.of(@problem.study.site, arrangement) - 1
+  }
 }
 
 // Tries every way to finish `start` that could score below the cutoff. Returns false if that
@@ -157,22 +214,27 @@ fn Searcher.explore_within_limit(edit self, start: Partial) -> Bool {
 fn Searcher.choose_moves(edit self, take partial: Partial, stop_at: Int) -> Bool {
   budget = @budget else return @descend(partial, stop_at)
   if partial.final_score() is not none { return @descend(partial, stop_at) }
+  if @is_over_budget(partial) { return true }
   if @work_left <= stop_at { return false }
 
   site = @problem.study.site
   @work_left -= partial.work(@problem)
   if not partial.keep_within(@problem, budget) { return true }
-  if partial.greatest_cost(site) <= budget {
+  is_all_affordable = @aim is :lighter and partial.greatest_cost(site) <= budget
+  antenna = (if is_all_affordable { none } else { partial.next_undecided(site) }) else {
     @tune(edit partial)
     return @descend(partial, stop_at)
   }
 
-  antenna = partial.next_undecided(site) else return @descend(partial, stop_at)
   home = site.antennas[antenna].mount_today() else panic("a new antenna isn't undecided")
   var staying = copy partial
   staying.place(@problem, antenna, home)
   partial.forbid(antenna, home)
   @choose_moves(staying, stop_at) and @choose_moves(partial, stop_at)
+}
+
+fn Searcher.is_over_budget(self, partial: Partial) -> Bool {
+  @budget is some(budget) and partial.least_cost(@problem.study.site) > budget
 }
 
 fn Searcher.descend(edit self, take partial: Partial, stop_at: Int) -> Bool {
@@ -186,6 +248,7 @@ fn Searcher.descend(edit self, take partial: Partial, stop_at: Int) -> Bool {
     return true
   }
 
+  if @is_over_budget(partial) { return true }
   if @work_left <= stop_at { return false }
   @work_left -= partial.work(@problem)
   branches = partial.branches(@problem, @cutoff)
@@ -227,9 +290,9 @@ fn Searcher.improve(edit self, empty: Partial, allowance: Int) {
     }
 
     @tune(edit rest)
-    score_before = @cutoff
+    before = (@cutoff, @budget)
     _ = @explore(rest, 200 * rest.work(@problem))
-    misses = if @cutoff < score_before { 0 } else { misses + 1 }
+    misses = if (@cutoff, @budget) != before { 0 } else { misses + 1 }
   }
 }
 

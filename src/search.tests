@@ -56,3 +56,19 @@ test "within a budget, the search finds the least load, and then the fewest move
     }
   }
 }
+
+test "the search finds the least cost, whatever it starts from" (seed: u64) {
+  study = model.with_costs(model.small_study(seed), seed)
+  valid = model.every_arrangement(study.site)
+  for load_limit in model.telling_limits(study, seed) {
+    allowed = valid.filter(it => model.load_and_moves(study, it).0 <= load_limit)
+    dearest = allowed.max_by(arrangement => model.cost(study.site, arrangement))
+    for start in [none, dearest] {
+      findings = cheapest_within(Problem(study), load_limit, start, ample_work)
+      expect findings.is_complete
+      expect findings.best.map(best => model.cost(study.site, best))
+        == allowed.map(arrangement => model.cost(study.site, arrangement)).min()
+      if findings.best is some(best) { expect allowed.has(best) }
+    }
+  }
+}
