@@ -1,10 +1,11 @@
-// mast [--effort N] SITE
+// mast [--cheapest] [--effort N] SITE
 //
-// Reads a mast's description, and prints the old rule's arrangement beside the lightest one.
+// Reads a mast's description, and prints the old rule's arrangement beside a proposed one.
 import cli
 import io
 import system
 import tasks
+import ./goal { Goal }
 import ./legacy
 import ./report
 import ./site_file
@@ -18,9 +19,14 @@ const work_per_effort = 400_000_000  // This takes roughly a second.
 data Options {
   site: cli.File,       // the mast, its antennas and the winds, in JSON
   effort: Effort = 10,  // how long to search, very roughly in seconds
+  cheapest: Bool,       // propose the cheapest arrangement, and not the lightest
 }
 
 Options is cli.Cli { site as "SITE", effort as "--effort N" }
+
+fn Options.goal(self) -> Goal {
+  if @cheapest { :cheapest } else { :lightest }
+}
 
 table exit_code_of(answer: Verdict) -> u8 {
   :fits(_)      => 0
@@ -38,14 +44,14 @@ fn report_error(exit_code: u8, message: Str) -> u8 {
 
 fn main() -> u8 {
   // The site that's judged is the one in the file, with the leverages that Python gave for it.
-  claim before verdict.decide(study, _) {
+  claim before verdict.decide_for(study, _, _) {
     (any io.read(_, _) returned source { site_file.is_site_in(source, study.site) })
       and legacy.study_site(study.site) returned study
   }
 
   // The report and the exit code give the verdict on that site.
-  claim before report.report(study, old_arrangement, answer) {
-    verdict.decide(study, _) returned answer
+  claim before report.report(study, old_arrangement, answer, wanted) {
+    verdict.decide_for(study, wanted, _) returned answer
       and legacy.old_arrangement(study.site) returned old_arrangement
   }
 
@@ -53,7 +59,7 @@ fn main() -> u8 {
     any report.report returned written { text == written }
   }
 
-  claim every verdict.decide returned answer {
+  claim every verdict.decide_for returned answer {
     result == exit_failed
       or (result == 0) == (answer is :fits(_)) and (result == 1) == (answer is :no_room(_))
   }
@@ -61,7 +67,7 @@ fn main() -> u8 {
   // Only a verdict whose report was printed exits with a verdict's code, apart from `--help`.
   claim result is 2 | 4
     or result == 0 and io.read never called
-    or verdict.decide returned _ and io.write_stdout returned _
+    or verdict.decide_for returned _ and io.write_stdout returned _
 
   options = cli.read<Options>("mast") catch e { return cli.report(e) }
   source = io.read(options.site.path()) catch e { return report_error(exit_bad_input, "{e}") }
@@ -81,8 +87,8 @@ fn main() -> u8 {
     return report_error(exit_failed, "the Python module failed: {reason}")
   }
 
-  answer = verdict.decide(study, options.effort * work_per_effort)
-  io.write_stdout(report.report(study, old_arrangement, answer)) catch e {
+  answer = verdict.decide_for(study, options.goal(), options.effort * work_per_effort)
+  io.write_stdout(report.report(study, old_arrangement, answer, options.goal())) catch e {
     return report_error(exit_failed, "the report is incomplete: {e}")
   }
 

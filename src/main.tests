@@ -3,7 +3,7 @@ import glue
 import sim
 import server/scenarios { CommandResult, run_command }
 import ./legacy { Legacy }
-import ./samples { serra_json }
+import ./samples { ipe_json, serra_json }
 import ./site { Site }
 
 // Runs a test's commands on a machine that has this text in site.json.
@@ -110,5 +110,169 @@ test "a Python module that dies exits with 4" with scenarios, Legacy = DyingPyth
     run = run_command("site.json")
     expect run.exit_code == 4 and run.stdout == ""
     expect run.stderr.contains("mast: the Python module failed: it crashed")
+  })
+}
+
+test "the cheapest offer moves one antenna where that's enough" with scenarios {
+  with_site(serra_json, () => {
+    run = run_command("--cheapest site.json")
+    expect run.exit_code == 0 and run.stderr == ""
+    expect run.stdout == """
+      There is room. The proposed arrangement's worst load is 280032 N·m, within the limit of 290000 N·m.
+      No arrangement within the limit is cheaper.
+
+      Antenna     Tenant        Today    Old rule  Proposed
+      TV (fixed)  TV Serra      N 60 m   N 60 m    N 60 m
+      FM          Rádio Ipê     N 48 m   N 54 m    N 48 m
+      Link        Rádio Ipê     SW 54 m  SE 54 m   SW 30 m
+      Pager       Defesa Civil  SE 30 m  SW 54 m   SE 30 m
+      Cell-1      Sabiá Móvel   -        N 48 m    N 30 m
+      Cell-2      Sabiá Móvel   -        SE 48 m   SE 36 m
+
+      Load in N·m           Today  Old rule  Proposed
+      From 0° at 30 m/s    142334    190988    151068
+      From 90° at 32 m/s   145540    191735    144858
+      From 135° at 35 m/s  207729    311051    230686
+      From 225° at 38 m/s  278907    318206    280032
+      Worst                278907    318206    280032
+
+      Moves (take down all that move before putting any up):
+        Move Link from SW 54 m to SW 30 m.
+        Install Cell-1 at N 30 m.
+        Install Cell-2 at SE 36 m.
+
+      Cost of the moves: 1
+        Rádio Ipê: 1 (outage 0, Link 1)
+
+      Today's arrangement breaks no rule.
+
+      The old rule's arrangement, which is only for comparison, breaks these rules:
+        TV and FM are closer than their required separation.
+        Link points the wrong way.
+        FM and Cell-1 are closer than their required separation.
+        FM and Cell-2 are closer than their required separation.
+        Its worst load is 28206 N·m over the limit.
+
+      """
+  })
+}
+
+test "the cheapest offer costs nothing where installing is enough" with scenarios {
+  with_site(serra_json.replace("290000", "319417"), () => {
+    run = run_command("--cheapest site.json")
+    expect run.exit_code == 0 and run.stderr == ""
+    expect run.stdout == """
+      There is room. The proposed arrangement's worst load is 319417 N·m, within the limit of 319417 N·m.
+      No arrangement within the limit is cheaper.
+
+      Antenna     Tenant        Today    Old rule  Proposed
+      TV (fixed)  TV Serra      N 60 m   N 60 m    N 60 m
+      FM          Rádio Ipê     N 48 m   N 54 m    N 48 m
+      Link        Rádio Ipê     SW 54 m  SE 54 m   SW 54 m
+      Pager       Defesa Civil  SE 30 m  SW 54 m   SE 30 m
+      Cell-1      Sabiá Móvel   -        N 48 m    N 30 m
+      Cell-2      Sabiá Móvel   -        SE 48 m   SE 36 m
+
+      Load in N·m           Today  Old rule  Proposed
+      From 0° at 30 m/s    142334    190988    170748
+      From 90° at 32 m/s   145540    191735    172804
+      From 135° at 35 m/s  207729    311051    251263
+      From 225° at 38 m/s  278907    318206    319417
+      Worst                278907    318206    319417
+
+      Moves (take down all that move before putting any up):
+        Install Cell-1 at N 30 m.
+        Install Cell-2 at SE 36 m.
+
+      Cost of the moves: 0
+
+      Today's arrangement breaks no rule.
+
+      The old rule's arrangement, which is only for comparison, breaks these rules:
+        TV and FM are closer than their required separation.
+        Link points the wrong way.
+        FM and Cell-1 are closer than their required separation.
+        FM and Cell-2 are closer than their required separation.
+
+      """
+  })
+}
+
+test "the cheapest offer pays a tenant's outage once, however it's spelled" with scenarios {
+  with_site(ipe_json, () => {
+    run = run_command("--cheapest site.json")
+    expect run.exit_code == 0 and run.stderr == ""
+    expect run.stdout == """
+      There is room. The proposed arrangement's worst load is 224381 N·m, within the limit of 236000 N·m.
+      No arrangement within the limit is cheaper.
+
+      Antenna  Tenant       Today   Old rule  Proposed
+      TV       TV Serra     N 60 m  N 60 m    N 60 m
+      FM       Rádio Ipê    N 48 m  N 54 m    N 30 m
+      Link     RÁDIO IPÊ    N 36 m  N 48 m    N 18 m
+      Cell     Sabiá Móvel  -       N 42 m    N 24 m
+
+      Load in N·m         Today  Old rule  Proposed
+      From 0° at 40 m/s  251194    308348    224381
+      Worst              251194    308348    224381
+
+      Moves (take down all that move before putting any up):
+        Move FM from N 48 m to N 30 m.
+        Move Link from N 36 m to N 18 m.
+        Install Cell at N 24 m.
+
+      Cost of the moves: 9500
+        Rádio Ipê: 9500 (outage 5000, FM 3000, Link 1500)
+
+      Today's arrangement breaks these rules:
+        Its worst load is 15194 N·m over the limit.
+
+      The old rule's arrangement, which is only for comparison, breaks these rules:
+        Its worst load is 72348 N·m over the limit.
+
+      """
+  })
+}
+
+test "with no option, costs make no difference" with scenarios {
+  with_site(ipe_json, () => {
+    run = run_command("site.json")
+    expect run.exit_code == 0 and run.stderr == ""
+    expect run.stdout == """
+      There is room. The proposed arrangement's worst load is 182045 N·m, within the limit of 236000 N·m.
+      No arrangement is lighter.
+
+      Antenna  Tenant       Today   Old rule  Proposed
+      TV       TV Serra     N 60 m  N 60 m    N 42 m
+      FM       Rádio Ipê    N 48 m  N 54 m    N 30 m
+      Link     RÁDIO IPÊ    N 36 m  N 48 m    N 18 m
+      Cell     Sabiá Móvel  -       N 42 m    N 24 m
+
+      Load in N·m         Today  Old rule  Proposed
+      From 0° at 40 m/s  251194    308348    182045
+      Worst              251194    308348    182045
+
+      Moves (take down all that move before putting any up):
+        Move TV from N 60 m to N 42 m.
+        Move FM from N 48 m to N 30 m.
+        Move Link from N 36 m to N 18 m.
+        Install Cell at N 24 m.
+
+      Today's arrangement breaks these rules:
+        Its worst load is 15194 N·m over the limit.
+
+      The old rule's arrangement, which is only for comparison, breaks these rules:
+        Its worst load is 72348 N·m over the limit.
+
+      """
+  })
+}
+
+test "a listed tenant with no antenna exits with 2" with scenarios {
+  with_site(ipe_json.replace(`"name": "TV Serra"`, `"name": "TV Sierra"`), () => {
+    expect run_command(each("--cheapest site.json", "site.json")) == CommandResult {
+      exit_code: 2,
+      stderr: "mast: site.json: tenant TV Sierra has no antenna\n",
+    }
   })
 }

@@ -1,5 +1,7 @@
 // Writes the report that an engineer reviews.
-import unicode { Align }
+import unicode { Align, name_key }
+import ./costs
+import ./goal { Goal }
 import ./rules { Breach }
 import ./site { Arrangement, Site }
 import ./study { Study, is_within_limit, total_leverage, worst_leverage }
@@ -10,7 +12,12 @@ data Column { title: Text, arrangement: Arrangement }
 const todays_subject = "Today's arrangement"
 const old_subject = "The old rule's arrangement, which is only for comparison,"
 
-pub fn report(study: Study, old_arrangement: Arrangement, answer: Verdict) -> Text {
+pub fn report(
+  study: Study,
+  old_arrangement: Arrangement,
+  answer: Verdict,
+  wanted: Goal = :lightest,
+) -> Text {
   // Each part is made from the arrangement that its title names.
   claim before mount_rows(site, columns) {
     site == study.site and are_columns(columns, site, old_arrangement, answer)
@@ -42,8 +49,8 @@ pub fn report(study: Study, old_arrangement: Arrangement, answer: Verdict) -> Te
   }
 
   // It opens with the verdict.
-  claim any headline(shown, said) returned opening {
-    shown == study and said == answer and result.starts_with(opening)
+  claim any headline(shown, said, asked) returned opening {
+    shown == study and said == answer and asked == wanted and result.starts_with(opening)
   }
 
   site = study.site
@@ -59,7 +66,10 @@ pub fn report(study: Study, old_arrangement: Arrangement, answer: Verdict) -> Te
     unicode.format_table(mount_rows(site, columns), []),
     unicode.format_table(load_rows(study, columns), [Align.left, :right, :right, :right]),
   ]
-  if answer is :fits(offer) { sections.push(moves_section(site, offer.arrangement)) }
+  if answer is :fits(offer) {
+    sections.push(moves_section(site, offer.arrangement))
+    if wanted is not :lightest { sections.push(cost_section(site, offer.arrangement)) }
+  }
 
   // A new antenna isn't meant to have a mount today.
   today = rules.breaches(site, site.today()).filter(breach => breach is not :unplaced(_))
@@ -67,7 +77,7 @@ pub fn report(study: Study, old_arrangement: Arrangement, answer: Verdict) -> Te
   sections.push(
     faults_section(study, old_subject, old_arrangement, rules.breaches(site, old_arrangement))
   )
-  headline(study, answer) + "\n" + sections.join("\n")
+  headline(study, answer, wanted) + "\n" + sections.join("\n")
 }
 
 spec fn are_columns(
@@ -87,7 +97,7 @@ spec fn are_columns(
     }
 }
 
-fn headline(study: Study, answer: Verdict) -> Text {
+fn headline(study: Study, answer: Verdict, wanted: Goal) -> Text {
   claim result.starts_with(match answer {
     :fits(_) => "There is room."
     :no_room(_) => "There is no room."
@@ -95,7 +105,7 @@ fn headline(study: Study, answer: Verdict) -> Text {
   })
 
   claim if answer is :fits(offer) {
-    result.ends_with("No arrangement is lighter.\n") == offer.is_best
+    result.ends_with("No arrangement is lighter.\n") == (offer.is_best and wanted is :lightest)
   }
 
   claim before lightest_line(shown) {
@@ -106,14 +116,8 @@ fn headline(study: Study, answer: Verdict) -> Text {
   match answer {
     :fits(offer) => {
       load = study.worst_load(offer.arrangement)
-      quality = if offer.is_best {
-        "No arrangement is lighter."
-      } else {
-        "The search stopped early, so a greater --effort may find a lighter one."
-      }
-
       "There is room. The proposed arrangement's worst load is {load} N·m, within {limit}.\n"
-        + "{quality}\n"
+        + quality_line(wanted, offer.is_best)
     }
     :no_room(lightest) => {
       "There is no room. No arrangement keeps the placement rules and {limit}.\n"
@@ -125,6 +129,13 @@ fn headline(study: Study, answer: Verdict) -> Text {
         + lightest_line(lightest)
     }
   }
+}
+
+table quality_line(wanted: Goal, is_best: Bool) -> Text {
+  :lightest | true  => "No arrangement is lighter.\n"
+  :cheapest | true  => "No arrangement within the limit is cheaper.\n"
+  :lightest | false => "The search stopped early, so a greater --effort may find a lighter one.\n"
+  _         | false => "The search stopped early, so a greater --effort may find a better one.\n"
 }
 
 fn lightest_line(lightest: Int?) -> Text {
@@ -268,6 +279,25 @@ fn move_lines(site: Site, moves: [Move]) -> List<Text> {
       "  Install {name} at {to}.\n"
     }
   })
+}
+
+fn cost_section(site: Site, arrangement: Arrangement) -> Text {
+  moved =
+    verdict.moves(site, arrangement).filter(move => move.from is not none).map(move => move.antenna)
+  var lines = ""
+  for _, antennas in moved.group_by(antenna => name_key(site.antennas[antenna].tenant)) {
+    lines += tenant_line(site, antennas)
+  }
+
+  "Cost of the moves: {costs.of(site, arrangement)}\n" + lines
+}
+
+// `moved` has one tenant's antennas that move.
+fn tenant_line(site: Site, moved: [Size]) -> Text {
+  outage = site.outages.first_where(listed => listed.antennas.has(moved[0]))?.cost else 0
+  total = outage + moved.sum(antenna => Int(site.antennas[antenna].move_cost))
+  items = moved.map(antenna => "{site.antennas[antenna].name} {site.antennas[antenna].move_cost}")
+  "  {site.antennas[moved[0]].tenant}: {total} (outage {outage}, {items.join(", ")})\n"
 }
 
 fn faults_section(

@@ -1,4 +1,6 @@
 // Decides what to tell the owner. The search only proposes, and its answer is checked here.
+import ./goal { Goal }
+import ./partial { Problem }
 import ./rules
 import ./score { is_as_good }
 import ./search
@@ -73,6 +75,22 @@ pub fn decide(study: Study, work: Size) -> Verdict {
   }
 
   if findings.is_complete { :no_room(lightest) } else { :undecided(lightest) }
+}
+
+// Whether there's room is asked first, without regard to cost. So a mast that has none gets the
+// same verdict whatever the goal, and the searches by cost can start from an arrangement that fits.
+pub fn decide_for(study: Study, wanted: Goal, work: Size) -> Verdict {
+  by_load = decide(study, work)
+  if wanted is :lightest or by_load is :no_room(_) { return by_load }
+
+  lightest: Arrangement? = if by_load is :fits(offer) { offer.arrangement } else { none }
+  findings = goal.cheapest(Problem(study), study.site.load_limit, lightest, work)
+  best = findings.best else return by_load
+  if not study.allows(best) {
+    panic("the search proposed an arrangement that breaks a rule")
+  }
+
+  :fits(Offer { arrangement: best, is_best: findings.is_complete })
 }
 
 // An antenna goes to another mount. `from` is none if it's a new antenna.
