@@ -16,18 +16,29 @@ Building needs Python 3.11 or later and a C compiler. Keep main.foreign/ beside 
     stet build
     tmp/main examples/serra.json
     tmp/main --effort 60 examples/serra.json
+    tmp/main --cheapest examples/ipe.json
+    tmp/main --budget 16500 examples/ipe.json
 
-[examples/serra.txt](examples/serra.txt) is what those print. `--effort` is how long to search, very
+[examples/serra.txt](examples/serra.txt) is what the first two print. `--effort` is how long to search, very
 roughly in seconds, and is 10 by default. The same site and effort always give the same report. On
 a large or crowded mast the search may stop before it has ruled out a lighter arrangement, and says so.
+
+By default, cost plays no part. With either of these options, but not both, the report also gives the
+cost of the moves, tenant by tenant, and the search can take two or three times as long.
+
+| Option | Proposes, within the rules and the limit | Ties go to |
+|-|-|-|
+| `--cheapest` | the cheapest arrangement | the lightest, then the fewest moves |
+| `--budget N` | the lightest that costs N or less (0 to 10¹²) | the cheapest, then the fewest moves |
 
 | Exit code | Meaning |
 |-|-|
 | 0 | There is room, and an arrangement is proposed. |
 | 1 | There is no room. |
 | 2 | The command line or the site is invalid, or Python couldn't be started. |
-| 3 | Undecided: the search stopped before it found room or ruled it out. |
+| 3 | Undecided: the search stopped before it found room (within any budget that was given) or ruled it out. |
 | 4 | The Python module failed or crashed, or the report couldn't be written. |
+| 5 | Over budget: there is room, but only for more than `--budget`. |
 
 ## The site file
 Start from [examples/serra.json](examples/serra.json). Lengths are in metres, to the millimetre, and

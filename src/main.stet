@@ -1,4 +1,4 @@
-// mast [--cheapest] [--effort N] SITE
+// mast [--cheapest | --budget N] [--effort N] SITE
 //
 // Reads a mast's description, and prints the old rule's arrangement beside a proposed one.
 import cli
@@ -8,6 +8,7 @@ import tasks
 import ./goal { Goal }
 import ./legacy
 import ./report
+import ./site { Budget }
 import ./site_file
 import ./verdict { Verdict }
 
@@ -20,18 +21,22 @@ data Options {
   site: cli.File,       // the mast, its antennas and the winds, in JSON
   effort: Effort = 10,  // how long to search, very roughly in seconds
   cheapest: Bool,       // propose the cheapest arrangement, and not the lightest
+  budget: Budget?,      // propose the lightest whose moves cost N or less
+} where not cheapest or budget is none, "give --cheapest or --budget, and not both"
+
+Options is cli.Cli {
+  site as "SITE", effort as "--effort N", budget as "--budget N"
 }
 
-Options is cli.Cli { site as "SITE", effort as "--effort N" }
-
 fn Options.goal(self) -> Goal {
-  if @cheapest { :cheapest } else { :lightest }
+  if @budget is some(budget) { :within(budget) } else if @cheapest { :cheapest } else { :lightest }
 }
 
 table exit_code_of(answer: Verdict) -> u8 {
-  :fits(_)      => 0
-  :no_room(_)   => 1
-  :undecided(_) => 3
+  :fits(_)                               => 0
+  :no_room(_)                            => 1
+  :undecided(_) or :maybe_over_budget(_) => 3
+  :over_budget(_)                        => 5
 }
 
 const exit_bad_input: u8 = 2
@@ -61,7 +66,9 @@ fn main() -> u8 {
 
   claim every verdict.decide_for returned answer {
     result == exit_failed
-      or (result == 0) == (answer is :fits(_)) and (result == 1) == (answer is :no_room(_))
+      or (result == 0) == (answer is :fits(_))
+        and (result == 1) == (answer is :no_room(_))
+        and (result == 5) == (answer is :over_budget(_))
   }
 
   // Only a verdict whose report was printed exits with a verdict's code, apart from `--help`.

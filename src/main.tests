@@ -276,3 +276,122 @@ test "a listed tenant with no antenna exits with 2" with scenarios {
     }
   })
 }
+
+test "a budget buys the lightest arrangement that it covers" with scenarios {
+  with_site(ipe_json, () => {
+    run = run_command("--budget 16500 site.json")
+    expect run.exit_code == 0 and run.stderr == ""
+    expect run.stdout == """
+      There is room. The proposed arrangement's worst load is 207447 N·m, within the limit of 236000 N·m.
+      No arrangement within the budget of 16500 is lighter.
+
+      Antenna  Tenant       Today   Old rule  Proposed
+      TV       TV Serra     N 60 m  N 60 m    N 42 m
+      FM       Rádio Ipê    N 48 m  N 54 m    N 48 m
+      Link     RÁDIO IPÊ    N 36 m  N 48 m    N 18 m
+      Cell     Sabiá Móvel  -       N 42 m    N 24 m
+
+      Load in N·m         Today  Old rule  Proposed
+      From 0° at 40 m/s  251194    308348    207447
+      Worst              251194    308348    207447
+
+      Moves (take down all that move before putting any up):
+        Move TV from N 60 m to N 42 m.
+        Move Link from N 36 m to N 18 m.
+        Install Cell at N 24 m.
+
+      Cost of the moves: 16500
+        TV Serra: 10000 (outage 8000, TV 2000)
+        RÁDIO IPÊ: 6500 (outage 5000, Link 1500)
+
+      Today's arrangement breaks these rules:
+        Its worst load is 15194 N·m over the limit.
+
+      The old rule's arrangement, which is only for comparison, breaks these rules:
+        Its worst load is 72348 N·m over the limit.
+
+      """
+  })
+}
+
+test "a budget that's one short is told what it would need" with scenarios {
+  with_site(ipe_json, () => {
+    run = run_command("--budget 9499 site.json")
+    expect run.exit_code == 5 and run.stderr == ""
+    expect run.stdout == """
+      Over budget. No arrangement within the limit costs 9499 or less.
+      The cheapest one found would need a budget of 9500.
+
+      Antenna  Tenant       Today   Old rule
+      TV       TV Serra     N 60 m  N 60 m
+      FM       Rádio Ipê    N 48 m  N 54 m
+      Link     RÁDIO IPÊ    N 36 m  N 48 m
+      Cell     Sabiá Móvel  -       N 42 m
+
+      Load in N·m         Today  Old rule
+      From 0° at 40 m/s  251194    308348
+      Worst              251194    308348
+
+      Today's arrangement breaks these rules:
+        Its worst load is 15194 N·m over the limit.
+
+      The old rule's arrangement, which is only for comparison, breaks these rules:
+        Its worst load is 72348 N·m over the limit.
+
+      """
+  })
+}
+
+test "where there's no room, the budget isn't blamed" with scenarios {
+  with_site(ipe_json.replace("236000", "182044"), () => {
+    run = run_command("--budget 0 site.json")
+    expect run.exit_code == 1 and run.stderr == ""
+    expect run.stdout == """
+      There is no room. No arrangement keeps the placement rules and the limit of 182044 N·m.
+      The lightest one found that keeps the placement rules would need a limit of 182045 N·m.
+
+      Antenna  Tenant       Today   Old rule
+      TV       TV Serra     N 60 m  N 60 m
+      FM       Rádio Ipê    N 48 m  N 54 m
+      Link     RÁDIO IPÊ    N 36 m  N 48 m
+      Cell     Sabiá Móvel  -       N 42 m
+
+      Load in N·m         Today  Old rule
+      From 0° at 40 m/s  251194    308348
+      Worst              251194    308348
+
+      Today's arrangement breaks these rules:
+        Its worst load is 69150 N·m over the limit.
+
+      The old rule's arrangement, which is only for comparison, breaks these rules:
+        Its worst load is 126304 N·m over the limit.
+
+      """
+  })
+}
+
+test "a budget may be met exactly, and be as great as a million million" with scenarios {
+  with_site(ipe_json, () => {
+    expect run_command("--budget 9500 site.json").stdout.contains("Cost of the moves: 9500\n")
+    expect run_command("--budget 1000000000000 site.json").stdout.contains("""
+      Cost of the moves: 19500
+        TV Serra: 10000 (outage 8000, TV 2000)
+        Rádio Ipê: 9500 (outage 5000, FM 3000, Link 1500)
+
+      """)
+  })
+}
+
+test "a budget that's out of range, or given with --cheapest, exits with 2" with scenarios {
+  with_site(ipe_json, () => {
+    for options in [
+      "--budget -1",
+      "--budget 1000000000001",
+      "--budget 1.5",
+      "--cheapest --budget 0",
+    ] {
+      run = run_command("{options} site.json")
+      expect run.exit_code == 2 and run.stdout == "" and run.stderr.contains("--budget")
+    }
+  })
+}

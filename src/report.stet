@@ -101,7 +101,8 @@ fn headline(study: Study, answer: Verdict, wanted: Goal) -> Text {
   claim result.starts_with(match answer {
     :fits(_) => "There is room."
     :no_room(_) => "There is no room."
-    :undecided(_) => "Undecided."
+    :undecided(_) | :maybe_over_budget(_) => "Undecided."
+    :over_budget(_) => "Over budget."
   })
 
   claim if answer is :fits(offer) {
@@ -128,14 +129,29 @@ fn headline(study: Study, answer: Verdict, wanted: Goal) -> Text {
       "Undecided. The search stopped before it found room or ruled it out. Try a greater --effort.\n"
         + lightest_line(lightest)
     }
+    :over_budget(needed) => {
+      :within(budget) = wanted else panic("only a budget can be too small")
+      "Over budget. No arrangement within the limit costs {budget} or less.\n"
+        + cheapest_line(needed)
+    }
+    :maybe_over_budget(needed) => {
+      "Undecided. The search stopped before it found room within the budget or ruled it out. "
+        + "Try a greater --effort.\n"
+        + cheapest_line(needed)
+    }
   }
 }
 
 table quality_line(wanted: Goal, is_best: Bool) -> Text {
-  :lightest | true  => "No arrangement is lighter.\n"
-  :cheapest | true  => "No arrangement within the limit is cheaper.\n"
-  :lightest | false => "The search stopped early, so a greater --effort may find a lighter one.\n"
-  _         | false => "The search stopped early, so a greater --effort may find a better one.\n"
+  :lightest       | true  => "No arrangement is lighter.\n"
+  :cheapest       | true  => "No arrangement within the limit is cheaper.\n"
+  :within(budget) | true  => "No arrangement within the budget of {budget} is lighter.\n"
+  :lightest       | false => "The search stopped early, so a greater --effort may find a lighter one.\n"
+  _               | false => "The search stopped early, so a greater --effort may find a better one.\n"
+}
+
+fn cheapest_line(needed: Int) -> Text {
+  "The cheapest one found would need a budget of {needed}.\n"
 }
 
 fn lightest_line(lightest: Int?) -> Text {

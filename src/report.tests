@@ -2,9 +2,9 @@ import ./legacy
 import ./samples { serra_json }
 import ./site_file
 
-fn serra_report(answer: Verdict) -> Text {
+fn serra_report(answer: Verdict, wanted: Goal = :lightest) -> Text {
   site = site_file.parse(serra_json)
-  report(legacy.study_site(site), legacy.old_arrangement(site), answer)
+  report(legacy.study_site(site), legacy.old_arrangement(site), answer, wanted)
 }
 
 test "a search that stopped early isn't reported as the last word" {
@@ -14,6 +14,16 @@ test "a search that stopped early isn't reported as the last word" {
   undecided = serra_report(:undecided(300_000))
   expect undecided.starts_with("Undecided.") and undecided.contains("a limit of 300000 N·m")
   expect not undecided.contains("no room") and not undecided.contains("Proposed")
+}
+
+test "nor is a search by cost that stopped early" {
+  offer = verdict.Offer { arrangement: [6, 4, 14, 8, 1, 9], is_best: false }
+  expect serra_report(:fits(offer), each(Goal.cheapest, Goal.within(5))).lines()[1]
+    == "The search stopped early, so a greater --effort may find a better one."
+
+  undecided = serra_report(:maybe_over_budget(7), :within(5))
+  expect undecided.starts_with("Undecided.") and not undecided.contains("Proposed")
+  expect undecided.lines()[1] == "The cheapest one found would need a budget of 7."
 }
 
 // The stand-in never does either, but the real module might.

@@ -13,6 +13,7 @@ pub type LoadLimit = Int where 0 <= it <= 1_000_000_000_000  // in newton metres
 pub type Leverage = Int where 0 <= it <= 100_000_000_000     // one antenna's load, in newton metres
 
 pub type Cost = Int where 0 <= it <= 1_000_000_000
+pub type Budget = Int where 0 <= it <= 1_000_000_000_000
 pub const default_move_cost: Cost = 1
 
 pub type Bearing = Degrees where 0 <= it < 360  // clockwise from north

@@ -1,10 +1,11 @@
 // Decides what to tell the owner. The search only proposes, and its answer is checked here.
+import ./costs
 import ./goal { Goal }
 import ./partial { Problem }
 import ./rules
 import ./score { is_as_good }
-import ./search
-import ./site { Arrangement, Site }
+import ./search { Findings }
+import ./site { Arrangement, Budget, Site }
 import ./study { Study, is_within_limit, worst_leverage }
 
 pub data Offer {
@@ -13,7 +14,13 @@ pub data Offer {
 }
 
 // `lightest` is the least load that was seen among arrangements that keep the placement rules.
-pub type Verdict = fits(Offer) | no_room(lightest: Int?) | undecided(lightest: Int?)
+// `needed` is the least cost that was seen among those that are also within the load limit.
+pub type Verdict =
+  | fits(Offer)
+  | no_room(lightest: Int?)
+  | undecided(lightest: Int?)
+  | over_budget(needed: Int)
+  | maybe_over_budget(needed: Int)  // The search stopped before it had ruled out a cheaper one.
 
 pub fn decide(study: Study, work: Size) -> Verdict {
   claim if result is :fits(offer) {
@@ -81,15 +88,45 @@ pub fn decide(study: Study, work: Size) -> Verdict {
 // same verdict whatever the goal, and the searches by cost can start from an arrangement that fits.
 pub fn decide_for(study: Study, wanted: Goal, work: Size) -> Verdict {
   by_load = decide(study, work)
-  if wanted is :lightest or by_load is :no_room(_) { return by_load }
+  if by_load is :no_room(_) { return by_load }
 
-  lightest: Arrangement? = if by_load is :fits(offer) { offer.arrangement } else { none }
-  findings = goal.cheapest(Problem(study), study.site.load_limit, lightest, work)
-  best = findings.best else return by_load
-  if not study.allows(best) {
-    panic("the search proposed an arrangement that breaks a rule")
+  match wanted {
+    :lightest => by_load
+    :cheapest => offer_in(study, find_cheapest(Problem(study), by_load, work)) else by_load
+    :within(budget) => decide_within(Problem(study), budget, by_load, work)
+  }
+}
+
+fn find_cheapest(problem: Problem, by_load: Verdict, work: Size) -> Findings {
+  start: Arrangement? = if by_load is :fits(offer) { offer.arrangement } else { none }
+  goal.cheapest(problem, problem.study.site.load_limit, start, work)
+}
+
+fn decide_within(problem: Problem, budget: Budget, by_load: Verdict, work: Size) -> Verdict {
+  study = problem.study
+  var start = Findings { best: none, is_complete: false }, needed: Int? = none
+  if by_load is :fits(offer) and costs.of(study.site, offer.arrangement) <= budget {
+    start = Findings { best: offer.arrangement, is_complete: offer.is_best }
+  } else {
+    // This search doesn't depend on the budget, so asking again with the needed one gets an offer.
+    cheapest = find_cheapest(problem, by_load, work)
+    if cheapest.best is some(found) {
+      cost = costs.of(study.site, found)
+      if cost > budget and cheapest.is_complete { return :over_budget(cost) }
+      if cost > budget { needed = cost } else { start.best = found }
+    }
   }
 
+  findings = goal.within(problem, budget, start, work / 2)
+  offer_in(study, findings) else {
+    cost = needed else return by_load
+    if findings.is_complete { :over_budget(cost) } else { :maybe_over_budget(cost) }
+  }
+}
+
+fn offer_in(study: Study, findings: Findings) -> Verdict? {
+  best = try findings.best
+  if not study.allows(best) { return none }
   :fits(Offer { arrangement: best, is_best: findings.is_complete })
 }
 

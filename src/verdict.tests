@@ -19,6 +19,7 @@ fn expect_truthful(study: Study, verdict: Verdict) {
     }
     :no_room(_) => expect best is none
     :undecided(_) => {}
+    :over_budget(_) | :maybe_over_budget(_) => panic("there's no budget")
   }
 
   if verdict is :no_room(some(needed)) | :undecided(some(needed)) {
@@ -87,6 +88,7 @@ test "a medium mast is settled, and the limit that it's said to need is just eno
     :no_room(lightest) => lightest else return
     :fits(_) => 0
     :undecided(_) => panic("the work was ample")
+    :over_budget(_) | :maybe_over_budget(_) => panic("there's no budget")
   }
 
   expect decide(model.with_limit(study, needed), 1_000_000_000) is :fits(offer)
@@ -115,4 +117,70 @@ test "taking down what moves, and then putting it up, gives the offer with no mo
   }
 
   expect mast == offer.arrangement
+}
+
+// The ticket's order for each goal. The least is the best.
+fn rank(study: Study, wanted: Goal, arrangement: Arrangement) -> (Int, Int, Int) {
+  (load, moves) = model.load_and_moves(study, arrangement)
+  cost = model.cost(study.site, arrangement)
+  if wanted is :cheapest { (cost, load, moves) } else { (load, cost, moves) }
+}
+
+fn expect_truthful_on_cost(
+  study: Study,
+  valid: [Arrangement],
+  wanted: Goal,
+  work: Size,
+) -> Verdict {
+  verdict = decide_for(study, wanted, work)
+  allowed = valid.filter(it => model.load_and_moves(study, it).0 <= study.site.load_limit)
+  affordable =
+    allowed.filter(it => wanted is not :within(budget) or model.cost(study.site, it) <= budget)
+  match verdict {
+    :fits(offer) => {
+      expect affordable.has(offer.arrangement)
+      if offer.is_best {
+        expect rank(study, wanted, offer.arrangement)
+          == affordable.map(it => rank(study, wanted, it)).min()
+      }
+    }
+    :no_room(_) | :undecided(_) => expect verdict == decide(study, work)
+    :over_budget(needed) | :maybe_over_budget(needed) => {
+      if verdict is :over_budget(_) { expect affordable.is_empty() }
+      expect wanted is :within(budget) and needed > budget
+      expect allowed.any(arrangement => model.cost(study.site, arrangement) == needed)
+      expect decide_for(study, :within(needed), work) is :fits(_)
+    }
+  }
+
+  verdict
+}
+
+fn goals_for(study: Study, seed: u64) -> List<Goal> {
+  model.telling_budgets(study, seed).map(budget => Goal.within(budget)) + [Goal.cheapest]
+}
+
+test "with enough work, the verdict on cost is the model's" (seed: u64) {
+  study = model.with_costs(model.small_study(seed), seed)
+  valid = model.every_arrangement(study.site)
+  least_cost = valid
+    .filter(arrangement => model.load_and_moves(study, arrangement).0 <= study.site.load_limit)
+    .map(arrangement => model.cost(study.site, arrangement))
+    .min()
+  for wanted in goals_for(study, seed) {
+    verdict = expect_truthful_on_cost(study, valid, wanted, 1_000_000_000)
+    expect verdict is :fits(Offer { is_best: true, .. }) | :no_room(_) | :over_budget(_)
+    if verdict is :over_budget(needed) { expect needed == least_cost }
+  }
+}
+
+test "a search by cost that's cut short never says more than it knows" (seed: u64) {
+  study = model.with_costs(model.small_study(seed), seed)
+  valid = model.every_arrangement(study.site)
+  var rng = random.new(seed)
+  for wanted in goals_for(study, seed) {
+    for work in [0, 10_000, 30_000, 100_000, 300_000] {
+      _ = expect_truthful_on_cost(study, valid, wanted, work + rng.below(work + 1))
+    }
+  }
 }
