@@ -25,6 +25,22 @@ pub fn of_also_moving(site: Site, is_moved: [Bool], antenna: Size) -> Int {
   of_moving(site, with_it)
 }
 
+// Splits the cost of any further moves among the undecided antennas. Whichever of them move, their
+// prices come to no more than they add.
+pub fn split(site: Site, is_moved: [Bool], is_undecided: [Bool]) -> List<Int> {
+  var found: List<Int> = List.filled_by(site.antennas.size, antenna => {
+    if is_undecided[antenna] { site.antennas[antenna].move_cost } else { 0 }
+  })
+
+  for outage in site.outages {
+    if outage.antennas.any(antenna => is_moved[antenna]) { continue }
+    sharers = outage.antennas.filter(antenna => is_undecided[antenna])
+    for antenna in sharers { found[antenna] += outage.cost / sharers.size }
+  }
+
+  found
+}
+
 pub fn of(site: Site, arrangement: Arrangement) -> Int {
   require arrangement.size == site.antennas.size
   claim result == cost_of(site, arrangement)

@@ -17,3 +17,11 @@ test "every arrangement costs what the model says" (seed: u64) {
     expect of(site, arrangement) == model.cost(site, arrangement)
   }
 }
+
+test "an outage is split among the undecided antennas, until one of the tenant's has moved" {
+  site = site_file.parse(ipe_json)
+  nothing = [false, false, false, false]
+  expect split(site, nothing, [true, true, true, false]) == [10000, 5500, 4000, 0]
+  expect split(site, nothing, [false, true, false, false]) == [0, 8000, 0, 0]
+  expect split(site, [false, false, true, false], [true, true, false, false]) == [10000, 3000, 0, 0]
+}

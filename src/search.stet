@@ -1,11 +1,12 @@
 // Looks for the arrangement with the least load, and then the fewest moves, by branch and bound.
 import random
 import ./costs
-import ./partial { Partial, Problem, least_score }
+import ./partial { Choice, Partial, Problem, least_score }
 import ./rules
 import ./score { is_as_good, score_of }
 import ./site { Arrangement }
 import ./study { Study, is_within_limit }
+import ./tolls { Rate }
 
 pub data Findings {
   // The best arrangement that was seen to keep the placement rules. It may be over the load limit.
@@ -76,6 +77,8 @@ pub fn cheapest_within(
 }
 
 const tuning_rounds = 30
+const drifting_rounds = 2
+const drifting_parts = 16
 const largest_group = 14
 const groups_without_gain = 1000
 
@@ -124,7 +127,7 @@ fn Searcher.lighten(edit self, empty: Partial, work: Size) -> Bool {
 
 fn Searcher.cheapen(edit self, empty: Partial, work: Size) -> Bool {
   @explore_without_moves(empty, work / 20)
-  @try_small_budgets(empty, @work_left / 2)
+  @try_small_budgets(empty, @work_left * 3 / 4)
   if @explore(empty, @work_left / 3) { return true }
 
   @improve(empty, @work_left * 2 / 3)
@@ -143,10 +146,9 @@ fn Searcher.try_small_budgets(edit self, empty: Partial, allowance: Int) {
   var trial = single_moves.filter(cost => cost > 0).min() else return
   while trial < (budget else costs.of_moving(site, List.filled(nothing.size, true))) {
     @budget = trial
-    is_exhausted = @explore(empty, @work_left - stop_at)
+    _ = @explore(empty, (@work_left - stop_at) / 2)
     if @best != best { return }
     @budget = budget
-    if not is_exhausted { return }
     trial *= 2
   }
 }
@@ -168,7 +170,7 @@ fn Searcher.explore(edit self, take start: Partial, allowance: Int) -> Bool {
   proved require start.is_sound(@problem.study)
   claim if result { @has_exhausted(start) }
 
-  @choose_moves(start, @work_left - allowance)
+  @choose_moves(start, Rate(), is_root: true, stop_at: @work_left - allowance)
 }
 
 // Leaves each antenna where it is today, if the rules allow that, and places the others around
@@ -211,26 +213,45 @@ fn Searcher.explore_within_limit(edit self, start: Partial) -> Bool {
 
 // While the budget could run out, this settles which antennas move before it asks where to. There
 // are far fewer ways to choose two antennas than to choose two moves.
-fn Searcher.choose_moves(edit self, take partial: Partial, stop_at: Int) -> Bool {
+fn Searcher.choose_moves(
+  edit self,
+  take partial: Partial,
+  take rate: Rate,
+  is_root: Bool,
+  stop_at: Int,
+) -> Bool {
   budget = @budget else return @descend(partial, stop_at)
   if partial.final_score() is not none { return @descend(partial, stop_at) }
   if @is_over_budget(partial) { return true }
-  if @work_left <= stop_at { return false }
 
+  // The rate and the winds' weights are found at the root, and then only drift.
   site = @problem.study.site
-  @work_left -= partial.work(@problem)
-  if not partial.keep_within(@problem, budget) { return true }
-  is_all_affordable = @aim is :lighter and partial.greatest_cost(site) <= budget
-  antenna = (if is_all_affordable { none } else { partial.next_undecided(site) }) else {
+  rounds = if is_root { tuning_rounds } else { drifting_rounds }
+  var choice: Choice? = none
+  for round in 1..=rounds {
+    if @work_left <= stop_at { return false }
+    @work_left -= partial.narrowing_work(site)
+    if not partial.keep_within(@problem, budget) { return true }
+
+    prices = partial.prices(site, budget)
+    relaxed = partial.narrow(@problem, @cutoff, rate.tolls_for(prices)) else return true
+    rate.adjust(partial.overspends(site, relaxed, prices))
+    if round == rounds { choice = partial.most_urgent_choice(@problem, relaxed) }
+    partial.shift_weight(@problem, relaxed, if is_root { round + 1 } else { drifting_parts })
+  }
+
+  if @aim is :lighter and partial.greatest_cost(site) <= budget { choice = none }
+  Choice { antenna, home, is_moved } = choice else {
     @tune(edit partial)
     return @descend(partial, stop_at)
   }
 
-  home = site.antennas[antenna].mount_today() else panic("a new antenna isn't undecided")
   var staying = copy partial
   staying.place(@problem, antenna, home)
   partial.forbid(antenna, home)
-  @choose_moves(staying, stop_at) and @choose_moves(partial, stop_at)
+  (first, second) = if is_moved { (partial, staying) } else { (staying, partial) }
+  @choose_moves(first, rate, is_root: false, stop_at: stop_at)
+    and @choose_moves(second, rate, is_root: false, stop_at: stop_at)
 }
 
 fn Searcher.is_over_budget(self, partial: Partial) -> Bool {

@@ -72,3 +72,23 @@ test "the search finds the least cost, whatever it starts from" (seed: u64) {
     }
   }
 }
+
+// These masts are too large for the model, so the two searches check each other.
+test "a medium mast's least cost is settled, and buys just the load that it was asked for" (
+  seed: u64,
+) {
+  study = model.with_costs(model.medium_study(seed), seed)
+  problem = Problem(study)
+  lightest = search(model.with_limit(study, 1_000_000), ample_work).best else return
+  load_limit = study.worst_load(lightest) * 5 / 4
+  findings = cheapest_within(problem, load_limit, none, ample_work)
+  cheapest = findings.best else panic("the lightest is within the limit")
+  expect findings.is_complete and study.worst_load(cheapest) <= load_limit
+
+  cost = model.cost(study.site, cheapest)
+  for budget in max(cost - 1, 0)..=cost {
+    best =
+      lightest_within(Problem(model.with_limit(study, load_limit)), budget, none, ample_work).best
+    expect (best is some(found) and study.worst_load(found) <= load_limit) == (budget == cost)
+  }
+}
