@@ -9,7 +9,7 @@ pub type Goal = lightest | cheapest | within(Budget)
 // Looks for the cheapest arrangement whose load is `load_limit` or less. Ties go to the lightest,
 // and then the fewest moves. It improves on `start`, which has to be within that limit.
 pub fn cheapest(problem: Problem, load_limit: Int, start: Arrangement?, work: Size) -> Findings {
-  by_cost = search.cheapest_within(problem, load_limit, start, work * 2 / 3)
+  by_cost = search.cheapest_within(problem, load_limit, start, work)
   found = by_cost.best else return by_cost
   by_load = search.lightest_within(problem, costs.of(problem.study.site, found), found, work / 3)
   Findings { best: by_load.best, is_complete: by_cost.is_complete and by_load.is_complete }

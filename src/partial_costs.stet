@@ -128,17 +128,22 @@ pub fn Partial.overspends(self, site: Site, relaxed: Assignment, prices: Prices)
   spent > prices.allowance
 }
 
+pub fn Partial.relaxed_totals(self, problem: Problem, relaxed: Assignment) -> List<Int> {
+  var totals = copy @totals
+  for row, antenna in @waiting {
+    problem.add_scores(edit totals, antenna, relaxed.columns[row])
+  }
+
+  totals
+}
+
 const whole_weight = 256
 
 // Gives one part in `parts` of the weight to the wind that's worst for the relaxed assignment. The
 // others' weights are rounded down, since any that's left on a harmless wind lowers the bound a
 // lot.
 pub fn Partial.shift_weight(edit self, problem: Problem, relaxed: Assignment, parts: Int) {
-  var totals = copy @totals
-  for row, antenna in @waiting {
-    problem.add_scores(edit totals, antenna, relaxed.columns[row])
-  }
-
+  totals = @relaxed_totals(problem, relaxed)
   worst = totals.find_max_by(total => total) else panic("a site has a wind")
 
   shifted = whole_weight / parts

@@ -235,7 +235,11 @@ fn Searcher.choose_moves(
 
     prices = partial.prices(site, budget)
     relaxed = partial.narrow(@problem, @cutoff, rate.tolls_for(prices)) else return true
-    rate.adjust(partial.overspends(site, relaxed, prices))
+
+    // When the aim is a lower cost, a move is only worth making to get under the cutoff.
+    has_load_to_spare =
+      @aim is :cheaper and partial.relaxed_totals(@problem, relaxed).all(total => total < @cutoff)
+    rate.adjust(has_load_to_spare or partial.overspends(site, relaxed, prices))
     if round == rounds { choice = partial.most_urgent_choice(@problem, relaxed) }
     partial.shift_weight(@problem, relaxed, if is_root { round + 1 } else { drifting_parts })
   }
