@@ -9,6 +9,7 @@ import os
 import re
 import subprocess
 import sys
+import unicodedata
 from decimal import Decimal
 
 sys.dont_write_bytecode = True
@@ -32,6 +33,10 @@ def label(place):
     return f"{place[0]} {number(place[1])} m" if place else "-"
 
 
+def name_key(name):
+    return unicodedata.normalize("NFC", name.strip().lower())
+
+
 def cells(table):
     return [re.split(" {2,}", line) for line in table.splitlines()]
 
@@ -48,6 +53,7 @@ class Mast:
             name: (antenna["today"]["face"], antenna["today"]["height_m"]) if "today" in antenna else None
             for name, antenna in self.antennas.items()
         }
+        self.outages = {name_key(tenant["name"]): tenant["outage_cost"] for tenant in site.get("tenants", [])}
         self.separations = {}
         for separation in site.get("separations", []):
             self.separations.setdefault(frozenset(separation["between"]), []).append(separation["distance_m"])
@@ -117,7 +123,27 @@ class Mast:
         heading = "Moves (take down all that move before putting any up):"
         return "\n".join([heading, *lines]) if lines else "No moves are needed."
 
-    def check_report(self, code, report):
+    def bills(self, arrangement):
+        """Returns, for each tenant with a move, its spelling and its items, each a name and a cost."""
+        bills = {}
+        for name, place in arrangement.items():
+            if self.today[name] not in (None, place):
+                tenant = self.antennas[name]["tenant"]
+                _, items = bills.setdefault(name_key(tenant), (tenant, [("outage", self.outages.get(name_key(tenant), 0))]))
+                items.append((name, self.antennas[name].get("move_cost", 1)))
+        return bills.values()
+
+    def cost(self, arrangement):
+        return sum(cost for _, items in self.bills(arrangement) for _, cost in items)
+
+    def cost_section(self, offer):
+        lines = [
+            f"  {tenant}: {sum(cost for _, cost in items)} ({', '.join(f'{name} {cost}' for name, cost in items)})"
+            for tenant, items in self.bills(offer)
+        ]
+        return "\n".join([f"Cost of the moves: {self.cost(offer)}", *lines])
+
+    def check_report(self, code, report, has_cost=False):
         """Checks all that comes after the headline. Returns the headline's lines, and the offer if any."""
         headline, mounts, loads, *rest = report.removesuffix("\n").split("\n\n")
         columns = {"Today": self.today, "Old rule": self.old_arrangement()}
@@ -136,6 +162,8 @@ class Mast:
                 f"within the limit of {self.limit} N·m.\n"
             ), report
             columns["Proposed"] = offer
+            if has_cost:
+                sections.insert(0, self.cost_section(offer))
             sections.insert(0, self.moves_section(offer))
 
         expected_mounts = [["Antenna", "Tenant", *columns]]

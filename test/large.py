@@ -47,7 +47,7 @@ def make_site(antenna_count, levels):
 def run(site, *options):
     """Returns the exit code and the report, whose tables and broken rules have been checked."""
     code, report = expected.run(site, *options)
-    expected.Mast(site).check_report(code, report)
+    expected.Mast(site).check_report(code, report, has_cost="--cheapest" in options or "--budget" in options)
     return code, report
 
 
@@ -105,6 +105,11 @@ def check_once_built(site, report, worst):
         code, report = run({**site, "antennas": antennas, "load_limit_nm": worst})
         assert code == 0, report.splitlines()[:2]
 
+    # It costs nothing to install a fifth of them again.
+    antennas = [old if "today" not in old else new for old, new in zip(site["antennas"], built, strict=True)]
+    code, report = run({**site, "antennas": antennas}, "--cheapest")
+    assert code == 0 and "Cost of the moves: 0\n" in report, report.splitlines()[:2]
+
 
 for antenna_count, levels in [(40, 25), (200, 140)]:
     site = make_site(antenna_count, levels)
@@ -124,6 +129,14 @@ assert code == 3 and report.startswith("Undecided.") and "Proposed" not in repor
 # Nor can it get as far as that best with a tenth of the effort.
 code, report = run({**site, "load_limit_nm": worst}, "--effort", "1")
 assert code == 3, report.splitlines()[:2]
+
+# At that limit it finds room, but can't settle what that has to cost. The budget it names is enough.
+site["load_limit_nm"] = worst
+code, report = run(site, "--budget", "140")
+needed = re.fullmatch(r"The cheapest one found would need a budget of (\d+)\.", report.splitlines()[1])
+assert code == 3 and report.startswith("Undecided.") and needed, report.splitlines()[:2]
+code, report = run(site, "--budget", needed[1])
+assert code == 0 and report.splitlines()[1].endswith("may find a better one."), report.splitlines()[:2]
 
 # Two new antennas need 30 m between them, and the mounts span only 28 m.
 site = make_site(12, 15)

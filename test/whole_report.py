@@ -6,7 +6,7 @@ and are often a last digit away from breaking a rule.
 """
 import random
 
-from expected import Mast, run
+from expected import Mast, name_key, run
 
 
 def make_site(rng):
@@ -54,6 +54,19 @@ def make_site(rng):
     }
 
 
+def with_costs(site, rng):
+    """There are two tenants, who spell their names in several ways."""
+    most = rng.choice([2, 5000, 10**9])
+    spellings = ["Ipê", "IPÊ", " Ipe\u0302", "Ipe", "ipe"]
+    antennas = [{**antenna, "tenant": rng.choice(spellings[:2] + spellings[3:])} for antenna in site["antennas"]]
+    for antenna in antennas:
+        if "today" in antenna and rng.random() < 0.8:
+            antenna["move_cost"] = rng.randint(0, most)
+    present = {name_key(antenna["tenant"]) for antenna in antennas}
+    listed = {name_key(name): name for name in rng.sample(spellings, 3) if name_key(name) in present}
+    return {**site, "antennas": antennas, "tenants": [{"name": name, "outage_cost": rng.randint(0, most)} for name in listed.values()]}
+
+
 def every_arrangement(mast):
     found = [{}]
     for name in mast.antennas:
@@ -82,6 +95,7 @@ def check_no_room(site, reasons):
     headline, _ = Mast(site).check_report(code, report)
     refusal = f"There is no room. No arrangement keeps the placement rules and the limit of {site['load_limit_nm']} N·m."
     assert headline == [refusal, *reasons], (report, reasons)
+    assert run(site, "--cheapest") == run(site, "--budget", "0") == (code, report)
     return report
 
 
@@ -104,10 +118,46 @@ def check_site(site):
     return report
 
 
+def check_costs(site, rng):
+    mast = Mast(site)
+    scores = [(*load_and_moves(mast, arrangement), mast.cost(arrangement)) for arrangement in every_arrangement(mast)]
+    if not scores:
+        return ""
+    site = {**site, "load_limit_nm": min(rng.choices(scores, k=3))[0]}
+    mast = Mast(site)
+    allowed = [(load, cost, moves) for load, moves, cost in scores if load <= mast.limit]
+
+    def check_offer(options, quality, best):
+        code, report = run(site, *options)
+        assert code == 0, report
+        headline, offer = mast.check_report(code, report, has_cost=True)
+        load, moves = load_and_moves(mast, offer)
+        assert headline[1:] == [quality] and (load, mast.cost(offer), moves) == best, (report, best)
+        return report
+
+    cheapest = min(allowed, key=lambda score: (score[1], score))
+    needed = cheapest[1]
+    printed = check_offer(["--cheapest"], "No arrangement within the limit is cheaper.", cheapest)
+    for budget in {needed, rng.choice(allowed)[1], max(needed, min(allowed)[1] - 1)}:
+        best = min(score for score in allowed if score[1] <= budget)
+        printed += check_offer(["--budget", str(budget)], f"No arrangement within the budget of {budget} is lighter.", best)
+
+    if needed > 0:
+        code, report = run(site, "--budget", str(needed - 1))
+        assert code == 5 and mast.check_report(code, report)[0] == [
+            f"Over budget. No arrangement within the limit costs {needed - 1} or less.",
+            f"The cheapest one found would need a budget of {needed}.",
+        ], report
+        printed += report
+    return printed
+
+
 printed = ""
 for seed in range(150):
     try:
-        printed += check_site(make_site(random.Random(seed)))
+        rng = random.Random(seed)
+        site = make_site(rng)
+        printed += check_site(site) + check_costs(with_costs(site, rng), rng)
     except AssertionError as error:
         error.add_note(f"on the site from seed {seed}")
         raise
@@ -116,5 +166,6 @@ for seed in range(150):
 for words in [
     "  Move ", "  Install ", "No moves", "would need a limit", "is fixed to a mount", "has no mount that's", "has no mount.",
     "is below", " points the wrong way.\n  ", "overlap", "are closer", "over the limit", "breaks no rule",
+    "Over budget", "moves: 0\n\n", ": 0 (outage 0, ", ")\n  ", "  IPÊ: ",
 ]:
     assert words in printed, words
