@@ -54,6 +54,17 @@ fn main() -> u8 {
       and legacy.study_site(study.site) returned study
   }
 
+  // It's judged by the goal that the command line gives.
+  claim before verdict.decide_for(_, wanted, _) {
+    any cli.read<Options>(_) returned asked {
+      match wanted {
+        :lightest => not asked.cheapest and asked.budget is none
+        :cheapest => asked.cheapest
+        :within(budget) => asked.budget == budget
+      }
+    }
+  }
+
   // The report and the exit code give the verdict on that site.
   claim before report.report(study, old_arrangement, answer, wanted) {
     verdict.decide_for(study, wanted, _) returned answer

@@ -3,16 +3,16 @@
 // A score orders arrangements by their worst load, and then by their number of moves. It's the
 // greatest of one sum for each wind, so a weighted average of those sums is never more than it.
 // The least such average, if spacing is ignored, is an assignment problem.
-part partial_costs, proofs/partial
+part partial_costs, proofs/partial, proofs/partial_costs
 
 import ./assignment { Assignment, Cell, is_assignment, total_cost }
-import ./costs
+import ./costs { cost_of, covers, marked_sum, moves_in, moving_cost }
 import ./rules { Spacing }
 import ./score { antenna_scores, are_weights, is_sum, score_of, weighted, wind_scores }
 import ./site { Antenna, Arrangement, Mount, Site }
 import ./slots { Slots }
 import ./stacks { Stack }
-import ./study { Study }
+import ./study { Study, worst_leverage }
 import ./tolls { Prices }
 
 // What stays the same throughout a search.
@@ -59,7 +59,16 @@ fn Problem.add_scores(self, edit totals: [Int], antenna: Size, mount: Size) {
 }
 
 pub fn Problem.score(self, arrangement: Arrangement) -> Int {
+  require @study.site.can_hold(arrangement)
+  claim result == score_of(@study, arrangement)
+
   moves = @study.site.moved_in(arrangement).count(is_moved => is_moved)
+  prove moves == score.move_count(@study.site, arrangement)
+  prove score_of(@study, arrangement)
+      == score.score_for(@study.site, worst_leverage(@study, arrangement), moves) by {
+    unfold score_of(@study, arrangement)
+  }
+
   least_score(@study.site, @study.worst_load(arrangement)) + moves
 }
 
@@ -458,7 +467,7 @@ spec fn is_a_share(study: Study, weights: [Int], antenna: Size, cell: Cell) -> B
 }
 
 // The placed antennas keep the rules, and so would a waiting one on any mount that it has left.
-spec fn Partial.is_lawful(self, site: Site) -> Bool {
+pub spec fn Partial.is_lawful(self, site: Site) -> Bool {
   @arrangement.size == site.antennas.size
     and @rows.size == @waiting.size
     and @waiting.all_distinct(antenna => antenna)

@@ -6,11 +6,25 @@ part of partial
 
 // Marks the antennas that move, however the arrangement is finished.
 fn Partial.leaving(self, site: Site) -> List<Bool> {
+  proved require @is_lawful(site)
+  claim result.size == site.antennas.size
+  claim every rival: Arrangement {
+    if @can_become(site, rival) { covers(moves_in(site, rival), result) }
+  }
+
   var is_leaving = List.filled_by(site.antennas.size, antenna => {
     site.antennas[antenna].mount_today() is some(home) and @arrangement[antenna] != some(home)
   })
 
   for row, antenna in @waiting {
+    invariant is_leaving.size == site.antennas.size and every other, is_marked in is_leaving {
+      if is_marked {
+        site.antennas[other].mount_today() is some(home)
+          and @arrangement[other] != some(home)
+          and every done in 0..row { @waiting[done] != other or not has_column(@rows[done], home) }
+      }
+    }
+
     if site.antennas[antenna].mount_today() is some(home)
         and @rows[row].any(cell => cell.column == home) {
       is_leaving[antenna] = false
@@ -21,10 +35,26 @@ fn Partial.leaving(self, site: Site) -> List<Bool> {
 }
 
 // Returns a cost that every way to finish the arrangement has to reach.
-pub fn Partial.least_cost(self, site: Site) -> Int { costs.of_moving(site, @leaving(site)) }
+pub fn Partial.least_cost(self, site: Site) -> Int {
+  proved require @is_lawful(site)
+  claim every rival: Arrangement {
+    if @can_become(site, rival) { result <= cost_of(site, rival) }
+  }
+
+  is_leaving = @leaving(site)
+  prove every rival: Arrangement {
+    if @can_become(site, rival) { moving_cost(site, is_leaving) <= cost_of(site, rival) }
+  } by {
+    costs.more_moves_cost_more(site, moves_in(site, rival), is_leaving)
+  }
+
+  costs.of_moving(site, is_leaving)
+}
 
 // Returns the cost if every undecided antenna moves.
 pub fn Partial.greatest_cost(self, site: Site) -> Int {
+  proved require @is_lawful(site)
+
   var is_moved = @leaving(site)
   for antenna in @waiting {
     is_moved[antenna] = site.antennas[antenna].standing is :movable(_)
@@ -36,37 +66,95 @@ pub fn Partial.greatest_cost(self, site: Site) -> Int {
 // Leaves where they are the antennas that have nowhere else to go, or would cost too much to move.
 // Returns false if there's no way to stay within the budget.
 pub fn Partial.keep_within(edit self, problem: Problem, budget: Int) -> Bool {
+  proved require @is_sound(problem.study)
+  claim @is_sound(problem.study)
+  claim every rival: Arrangement {
+    if (old self).can_afford(problem.study.site, budget, rival) {
+      result and @can_become(problem.study.site, rival)
+    }
+  }
+
   site = problem.study.site
   loop {
-    is_leaving = @leaving(site)
-    if costs.of_moving(site, is_leaving) > budget { return false }
-
-    var staying = List<Size>()
-    for row, antenna in @waiting {
-      home = site.antennas[antenna].mount_today() else continue
-      if @rows[row].all(cell => cell.column == home)
-          or costs.of_also_moving(site, is_leaving, antenna) > budget {
-        staying.push(antenna)
-      }
+    invariant @is_sound(problem.study)
+    invariant every rival: Arrangement {
+      if (old self).can_afford(site, budget, rival) { @can_become(site, rival) }
     }
 
+    if @least_cost(site) > budget { return false }
+    staying = @bound_to_stay(site, budget)
     if staying.is_empty() { return true }
-    for antenna in staying {
-      home = site.antennas[antenna].mount_today() else panic("a new antenna costs nothing")
+    for (antenna, home) in staying {
+      invariant @is_sound(problem.study)
+      invariant every rival: Arrangement {
+        if (old self).can_afford(site, budget, rival) { @can_become(site, rival) }
+      }
+
+      if @arrangement[antenna] is not none { panic("an antenna is listed only once") }
       if not @may_place(antenna, home) { return false }
       @place(problem, antenna, home)
     }
   }
 }
 
+// Returns those waiting antennas, each with the mount that it has today.
+fn Partial.bound_to_stay(self, site: Site, budget: Int) -> List<(Size, Size)> {
+  proved require @is_lawful(site)
+  claim every rival: Arrangement {
+    if @can_afford(site, budget, rival) {
+      every pair in result { rival.get(pair.0) == some(some(pair.1)) }
+    }
+  }
+
+  is_leaving = @leaving(site)
+  var staying = List<(Size, Size)>()
+  for row, antenna in @waiting {
+    home = site.antennas[antenna].mount_today() else continue
+    if @rows[row].all(cell => cell.column == home)
+        or costs.of_also_moving(site, is_leaving, antenna) > budget {
+      prove every rival: Arrangement {
+        if @can_afford(site, budget, rival) { rival[antenna] == some(home) }
+      } by {
+        if costs.is_move(site, rival, antenna) {
+          costs.more_moves_cost_more(
+            site,
+            moves_in(site, rival),
+            is_leaving.with_item_at(antenna, true),
+          )
+        }
+      }
+
+      staying.push((antenna, home))
+    }
+  }
+
+  staying
+}
+
 // Takes one mount away from a waiting antenna.
 pub fn Partial.forbid(edit self, antenna: Size, mount: Size) {
+  claim every study: Study {
+    if (old self).is_sound(study) {
+      @is_sound(study) and every rival: Arrangement {
+        if (old self).can_become(study.site, rival) and rival[antenna] != some(mount) {
+          @can_become(study.site, rival)
+        }
+      }
+    }
+  }
+
   row = @waiting.find(antenna) else panic("the antenna is waiting")
   @rows[row].retain(cell => cell.column != mount)
 }
 
 // Returns what each undecided antenna's move takes out of what's left of the budget.
 pub fn Partial.prices(self, site: Site, budget: Int) -> Prices {
+  proved require @is_lawful(site)
+  claim result.are_for(site.antennas.size)
+  claim every rival: Arrangement {
+    if @can_afford(site, budget, rival) { result.allow(moves_in(site, rival)) }
+  }
+
   var is_undecided = List.filled(site.antennas.size, false)
   is_leaving = @leaving(site)
   for antenna in @waiting {
@@ -84,19 +172,71 @@ pub fn Partial.prices(self, site: Site, budget: Int) -> Prices {
 // allowance. Returns the relaxed assignment, in which each move pays its toll, or none if nothing
 // is left.
 pub fn Partial.narrow(edit self, problem: Problem, cutoff: Int, tolls: Prices) -> Assignment? {
+  proved require @is_sound(problem.study) and tolls.are_for(problem.study.site.antennas.size)
+  claim @is_sound(problem.study)
+  claim every rival: Arrangement {
+    if (old self).can_become(problem.study.site, rival)
+        and tolls.allow(moves_in(problem.study.site, rival))
+        and score_of(problem.study, rival) < cutoff {
+      result is not none and @can_become(problem.study.site, rival)
+    }
+  }
+
   site = problem.study.site
   tolled = List.filled_by(@rows.size, row => {
     with_toll(@rows[row], site.antennas[@waiting[row]].mount_today(), tolls.moves[@waiting[row]])
   })
 
+  placed = average(@totals, @weights)
+  prove every rival: Arrangement {
+    if @can_become(site, rival) and tolls.allow(moves_in(site, rival)) {
+      @has_picks(rival)
+        and is_assignment(tolled, @picks(rival, tolled))
+        and placed + total_cost(@picks(rival, tolled)) - tolls.allowance
+          <= score_of(problem.study, rival)
+    }
+  } by {
+    tolled_picks_are_an_assignment(self, problem.study, tolled, tolls, rival)
+    picks_cost_no_more(self, problem.study, rival, placed)
+  }
+
   relaxed = try assignment.cheapest(tolled, site.mounts.size)
-  base = average(@totals, @weights) - tolls.allowance
   bounds = List.filled_by(tolled.size, row => {
-    tolled[row].map(cell => base + relaxed.least_cost_with(row, cell))
+    tolled[row].map(cell => placed + relaxed.least_cost_with(row, cell) - tolls.allowance)
   })
 
-  for row, edit cells in @rows { cells = cells_below(cells, bounds[row], cutoff) }
+  prove every rival: Arrangement {
+    if @can_become(site, rival) and tolls.allow(moves_in(site, rival)) {
+      @are_fair(bounds, problem.study, rival)
+    }
+  }
+
+  @drop_cells(problem, bounds, cutoff)
   if @rows.any(cells => cells.is_empty()) { none } else { relaxed }
+}
+
+fn Partial.drop_cells(edit self, problem: Problem, bounds: [List<Int>], cutoff: Int) {
+  proved require @is_sound(problem.study)
+  proved require bounds.size == @rows.size
+    and every row, cells in @rows { bounds[row].size == cells.size }
+  claim @is_sound(problem.study)
+  claim every rival: Arrangement {
+    if (old self).can_become(problem.study.site, rival)
+        and (old self).are_fair(bounds, problem.study, rival)
+        and score_of(problem.study, rival) < cutoff {
+      @can_become(problem.study.site, rival)
+    }
+  }
+
+  for row, edit cells in @rows { cells = cells_below(cells, bounds[row], cutoff) }
+  prove every rival: Arrangement {
+    if (old self).are_fair(bounds, problem.study, rival)
+        and score_of(problem.study, rival) < cutoff {
+      every row in 0..@rows.size {
+        @rows[row].has((old @rows)[row][(old self).pick(rival, row)])
+      }
+    }
+  }
 }
 
 fn with_toll(cells: [Cell], home: Size?, toll: Int) -> List<Cell> {
@@ -129,6 +269,8 @@ pub fn Partial.overspends(self, site: Site, relaxed: Assignment, prices: Prices)
 }
 
 pub fn Partial.relaxed_totals(self, problem: Problem, relaxed: Assignment) -> List<Int> {
+  proved require @is_sound(problem.study)
+
   var totals = copy @totals
   for row, antenna in @waiting {
     problem.add_scores(edit totals, antenna, relaxed.columns[row])
@@ -143,6 +285,9 @@ const whole_weight = 256
 // others' weights are rounded down, since any that's left on a harmless wind lowers the bound a
 // lot.
 pub fn Partial.shift_weight(edit self, problem: Problem, relaxed: Assignment, parts: Int) {
+  proved require @is_sound(problem.study) and 1 <= parts <= whole_weight
+  claim @is_sound(problem.study) and @has_same_choices(old self)
+
   totals = @relaxed_totals(problem, relaxed)
   worst = totals.find_max_by(total => total) else panic("a site has a wind")
 
@@ -159,12 +304,16 @@ pub data Choice { antenna: Size, home: Size, is_moved: Bool }
 // Of the antennas whose move would add to the cost, this takes one that clashes in the relaxed
 // assignment, and then one that moves there, since settling those is what raises the bound.
 pub fn Partial.most_urgent_choice(self, problem: Problem, relaxed: Assignment) -> Choice? {
+  proved require @is_sound(problem.study)
+  claim if result is some(choice) { @has_choice(choice.antenna, choice.home) }
+
   site = problem.study.site
   is_leaving = @leaving(site)
   spent = costs.of_moving(site, is_leaving)
   var chosen: Choice? = none, greatest = (false, false, 0)
   for row, antenna in @waiting {
     :movable(home) = site.antennas[antenna].standing else continue
+    if not @rows[row].any(cell => cell.column == home) { continue }
     if costs.of_also_moving(site, is_leaving, antenna) == spent { continue }
     is_moved = relaxed.columns[row] != home
     urgency = (@has_clash(problem, relaxed, row), is_moved, Int(@rows[row].size))
@@ -175,4 +324,8 @@ pub fn Partial.most_urgent_choice(self, problem: Problem, relaxed: Assignment) -
   }
 
   chosen
+}
+
+pub spec fn Partial.can_afford(self, site: Site, budget: Int, rival: [Size?]) -> Bool {
+  @can_become(site, rival) and cost_of(site, rival) <= budget
 }

@@ -1,6 +1,6 @@
 // Writes the report that an engineer reviews.
 import unicode { Align, name_key }
-import ./costs
+import ./costs { cost_of }
 import ./goal { Goal }
 import ./rules { Breach }
 import ./site { Arrangement, Site }
@@ -28,6 +28,10 @@ pub fn report(
   }
 
   claim before moves_section(site, arrangement) {
+    site == study.site and answer is :fits(offer) and arrangement == offer.arrangement
+  }
+
+  claim before cost_section(site, arrangement) {
     site == study.site and answer is :fits(offer) and arrangement == offer.arrangement
   }
 
@@ -105,8 +109,25 @@ fn headline(study: Study, answer: Verdict, wanted: Goal) -> Text {
     :over_budget(_) => "Over budget."
   })
 
-  claim if answer is :fits(offer) {
-    result.ends_with("No arrangement is lighter.\n") == (offer.is_best and wanted is :lightest)
+  // An offer is called the best only if it's known to be, and by the goal that was asked for.
+  claim if answer is :fits(offer) and offer.is_best {
+    match wanted {
+      :lightest => result.ends_with("No arrangement is lighter.\n")
+      :cheapest => result.ends_with("No arrangement within the limit is cheaper.\n")
+      :within(budget) => result.ends_with("within the budget of {budget} is lighter.\n")
+    }
+  }
+
+  claim if answer is :fits(offer) and not offer.is_best {
+    if wanted is :lightest {
+      result.ends_with("The search stopped early, so a greater --effort may find a lighter one.\n")
+    } else {
+      result.ends_with("The search stopped early, so a greater --effort may find a better one.\n")
+    }
+  }
+
+  claim if answer is :over_budget(needed) | :maybe_over_budget(needed) {
+    result.ends_with("a budget of {needed}.\n")
   }
 
   claim before lightest_line(shown) {
@@ -298,6 +319,10 @@ fn move_lines(site: Site, moves: [Move]) -> List<Text> {
 }
 
 fn cost_section(site: Site, arrangement: Arrangement) -> Text {
+  claim result.starts_with(
+    "Cost of the moves: " + signed_decimal(cost_of(site, arrangement)) + "\n"
+  )
+
   moved =
     verdict.moves(site, arrangement).filter(move => move.from is not none).map(move => move.antenna)
   var lines = ""

@@ -1,11 +1,12 @@
 // Looks for the arrangement with the least load, and then the fewest moves, by branch and bound.
 import random
-import ./costs
+import ./assignment { Assignment }
+import ./costs { cost_of }
 import ./partial { Choice, Partial, Problem, least_score }
 import ./rules
 import ./score { is_as_good, score_of }
 import ./site { Arrangement }
-import ./study { Study, is_within_limit }
+import ./study { Study, is_within_limit, worst_leverage }
 import ./tolls { Rate }
 
 pub data Findings {
@@ -32,23 +33,27 @@ pub fn search(study: Study, work: Size) -> Findings {
   searcher.tune(edit empty)
   is_complete = searcher.lighten(empty, work)
 
-  prove every rival: Arrangement {
-    if (is_complete or study.site.is_today(rival))
-        and rules.keeps_rules(study.site, rival)
-        and is_within_limit(study, rival) {
-      searcher.best is some(best) and is_as_good(study, best, rival)
-    }
-  } by {
-    score.scores_show_an_overload(study, rival)
-    if searcher.best is some(best) { score.scores_give_the_order(study, best, rival) }
-  }
-
   Findings { best: searcher.best, is_complete }
 }
 
 // Like `search`, among the arrangements that cost no more than the budget. It improves on `start`,
 // which has to be one of those.
 pub fn lightest_within(problem: Problem, budget: Int, start: Arrangement?, work: Size) -> Findings {
+  spec study = problem.study
+  proved require if start is some(known) { rules.keeps_rules(study.site, known) }
+  claim if result.best is some(best) {
+    rules.keeps_rules(study.site, best) and cost_of(study.site, best) <= budget
+  }
+
+  claim every rival: Arrangement {
+    if (result.is_complete or study.site.is_today(rival) or start == rival)
+        and rules.keeps_rules(study.site, rival)
+        and is_within_limit(study, rival)
+        and cost_of(study.site, rival) <= budget {
+      result.best is some(best) and is_as_good(study, best, rival)
+    }
+  }
+
   var searcher = Searcher { problem, work_left: work, budget }
   if start is some(known) { searcher.consider(known, problem.score(known)) }
   is_complete = searcher.lighten(Partial(problem), work)
@@ -63,6 +68,20 @@ pub fn cheapest_within(
   start: Arrangement?,
   work: Size,
 ) -> Findings {
+  spec study = problem.study
+  proved require if start is some(known) { rules.keeps_rules(study.site, known) }
+  claim if result.best is some(best) {
+    rules.keeps_rules(study.site, best) and worst_leverage(study, best) <= load_limit
+  }
+
+  claim every rival: Arrangement {
+    if (result.is_complete or study.site.is_today(rival) or start == rival)
+        and rules.keeps_rules(study.site, rival)
+        and worst_leverage(study, rival) <= load_limit {
+      result.best is some(best) and cost_of(study.site, best) <= cost_of(study.site, rival)
+    }
+  }
+
   site = problem.study.site
   var searcher = Searcher {
     problem,
@@ -73,6 +92,12 @@ pub fn cheapest_within(
 
   if start is some(known) { searcher.consider(known, problem.score(known)) }
   is_complete = searcher.cheapen(Partial(problem), work)
+  prove every rival: Arrangement {
+    (score_of(study, rival) < searcher.cutoff) == (worst_leverage(study, rival) <= load_limit)
+  } by {
+    unfold score_of(study, rival)
+  }
+
   Findings { best: searcher.best, is_complete }
 }
 
@@ -95,18 +120,54 @@ type Searcher {
 }
   claim if @best is some(best) { rules.keeps_rules(@problem.study.site, best) }
   // The cutoff only shuts out what's over the limit, or no better than the best so far.
-  claim @cutoff >= @problem.overload
+  claim @aim is :cheaper
+    or @cutoff >= @problem.overload
     or @best is some(best) and score_of(@problem.study, best) <= @cutoff
+  // The best so far meets whichever of the two stays the same.
+  claim if @best is some(best) {
+    if @aim is :lighter { @can_afford(best) } else { score_of(@problem.study, best) < @cutoff }
+  }
 
-// No way to finish `start` scores below the cutoff.
+spec fn Searcher.can_afford(self, rival: [Size?]) -> Bool {
+  @budget is not some(budget) or cost_of(@problem.study.site, rival) <= budget
+}
+
+spec fn Searcher.wants(self, rival: [Size?]) -> Bool {
+  score_of(@problem.study, rival) < @cutoff and @can_afford(rival)
+}
+
+// No way to finish `start` is of interest.
 spec fn Searcher.has_exhausted(self, start: Partial) -> Bool {
   every rival: Arrangement {
-    if start.can_become(@problem.study.site, rival) { score_of(@problem.study, rival) >= @cutoff }
+    if start.can_become(@problem.study.site, rival) { not @wants(rival) }
   }
+}
+
+// The budget only shuts out what's no cheaper than the best so far.
+spec fn Searcher.is_undercutting(self) -> Bool {
+  if @best is some(best) {
+    @budget is some(budget) and budget == cost_of(@problem.study.site, best) - 1
+  } else {
+    @budget is none
+  }
+}
+
+// All that has changed is that better arrangements were found.
+spec fn Searcher.follows(self, was: Searcher) -> Bool {
+  @problem == was.problem
+    and @aim == was.aim
+    and if @aim is :lighter {
+      @budget == was.budget and @cutoff <= was.cutoff
+    } else {
+      @cutoff == was.cutoff
+        and (@best == was.best and @budget == was.budget
+          or @is_undercutting() and @best is some(best) and was.can_afford(best))
+    }
 }
 
 fn Searcher.tune(edit self, edit partial: Partial) {
   proved require partial.is_sound(@problem.study)
+  claim @follows(old self)
   claim partial.is_sound(@problem.study) and partial.has_same_choices(old partial)
 
   @work_left -= tuning_rounds * partial.work(@problem)
@@ -114,6 +175,21 @@ fn Searcher.tune(edit self, edit partial: Partial) {
 }
 
 fn Searcher.lighten(edit self, empty: Partial, work: Size) -> Bool {
+  spec study = (old @problem).study
+  proved require @aim is :lighter and empty.is_sound(study) and empty.can_become_any(study.site)
+  claim @follows(old self)
+  claim every rival: Arrangement {
+    if (result or study.site.is_today(rival) or score_of(study, rival) >= old @cutoff)
+        and rules.keeps_rules(study.site, rival)
+        and is_within_limit(study, rival)
+        and @can_afford(rival) {
+      @best is some(best) and is_as_good(study, best, rival)
+    }
+  } by {
+    score.scores_show_an_overload(study, rival)
+    if @best is some(best) { score.scores_give_the_order(study, best, rival) }
+  }
+
   @explore_without_moves(empty, work / 20)
 
   // The limit is ignored at first, since an arrangement that's too heavy can still be improved.
@@ -126,6 +202,15 @@ fn Searcher.lighten(edit self, empty: Partial, work: Size) -> Bool {
 }
 
 fn Searcher.cheapen(edit self, empty: Partial, work: Size) -> Bool {
+  spec study = (old @problem).study
+  proved require @aim is :cheaper and empty.is_sound(study) and empty.can_become_any(study.site)
+  claim @follows(old self)
+  claim every rival: Arrangement {
+    if (result or study.site.is_today(rival)) and rules.keeps_rules(study.site, rival) {
+      not @wants(rival)
+    }
+  }
+
   @explore_without_moves(empty, work / 20)
   @try_small_budgets(empty, @work_left * 3 / 4)
   if @explore(empty, @work_left / 3) { return true }
@@ -137,17 +222,22 @@ fn Searcher.cheapen(edit self, empty: Partial, work: Size) -> Bool {
 // A small budget leaves few ways to choose the moves, so a cheap arrangement is found sooner by
 // doubling a budget than by lowering one.
 fn Searcher.try_small_budgets(edit self, empty: Partial, allowance: Int) {
+  proved require @aim is :cheaper and empty.is_sound(@problem.study)
+  claim @follows(old self)
+
   stop_at = @work_left - allowance
-  (best, budget) = (@best, @budget)
+  budget = @budget
   site = @problem.study.site
   nothing = List.filled(site.antennas.size, false)
   single_moves =
     List.filled_by(nothing.size, antenna => costs.of_also_moving(site, nothing, antenna))
   var trial = single_moves.filter(cost => cost > 0).min() else return
   while trial < (budget else costs.of_moving(site, List.filled(nothing.size, true))) {
+    invariant @follows(old self) and @best == old @best and @budget == budget
+
     @budget = trial
     _ = @explore(empty, (@work_left - stop_at) / 2)
-    if @best != best { return }
+    if @budget != trial { return }
     @budget = budget
     trial *= 2
   }
@@ -155,6 +245,10 @@ fn Searcher.try_small_budgets(edit self, empty: Partial, allowance: Int) {
 
 // Keeps a finished arrangement, if it's of interest.
 fn Searcher.consider(edit self, arrangement: Arrangement, score: Int) {
+  proved require rules.keeps_rules(@problem.study.site, arrangement)
+  proved require score == score_of(@problem.study, arrangement)
+  claim @follows(old self) and not @wants(arrangement)
+
   if score >= @cutoff { return }
   if @budget is some(budget) and costs.of(@problem.study.site, arrangement) > budget { return }
   @best = arrangement
@@ -164,23 +258,25 @@ fn Searcher.consider(edit self, arrangement: Arrangement, score: Int) {
   }
 }
 
-// Tries every way to finish `start` that could score below the cutoff. Returns false if that
+// Tries every way to finish `start` that could be of interest. Returns false if that
 // would take more than the allowed work.
 fn Searcher.explore(edit self, take start: Partial, allowance: Int) -> Bool {
   proved require start.is_sound(@problem.study)
+  claim @follows(old self)
   claim if result { @has_exhausted(start) }
+  claim if every place in (old start).arrangement { place is not none } { result }
 
-  @choose_moves(start, Rate(), is_root: true, stop_at: @work_left - allowance)
+  @choose_moves(start, Rate(), @work_left - allowance, is_root: true)
 }
 
 // Leaves each antenna where it is today, if the rules allow that, and places the others around
 // them. A search that's cut short may never come to these arrangements by itself.
 fn Searcher.explore_without_moves(edit self, empty: Partial, allowance: Int) {
   proved require empty.is_sound(@problem.study) and empty.can_become_any(@problem.study.site)
-  claim @problem == old @problem
+  claim @follows(old self)
   claim every today: Arrangement {
     if @problem.study.site.is_today(today) and rules.keeps_rules(@problem.study.site, today) {
-      @cutoff <= score_of(@problem.study, today)
+      not @wants(today)
     }
   }
 
@@ -204,7 +300,8 @@ fn Searcher.explore_without_moves(edit self, empty: Partial, allowance: Int) {
 
 // Spends the remaining work on arrangements within the load limit, which can rule out a lot more.
 fn Searcher.explore_within_limit(edit self, start: Partial) -> Bool {
-  proved require start.is_sound(@problem.study)
+  proved require @aim is :lighter and start.is_sound(@problem.study)
+  claim @follows(old self)
   claim if result { @has_exhausted(start) }
 
   @cutoff = min(@cutoff, @problem.overload)
@@ -217,34 +314,23 @@ fn Searcher.choose_moves(
   edit self,
   take partial: Partial,
   take rate: Rate,
-  is_root: Bool,
   stop_at: Int,
+  is_root: Bool = false,
 ) -> Bool {
+  proved require partial.is_sound(@problem.study)
+  claim @follows(old self)
+  claim if result { @has_exhausted(old partial) }
+  claim if every place in (old partial).arrangement { place is not none } { result }
+
   budget = @budget else return @descend(partial, stop_at)
   if partial.final_score() is not none { return @descend(partial, stop_at) }
   if @is_over_budget(partial) { return true }
+  if @work_left <= stop_at { return false }
+  prove not every place in partial.arrangement { place is not none }
 
-  // The rate and the winds' weights are found at the root, and then only drift.
-  site = @problem.study.site
-  rounds = if is_root { tuning_rounds } else { drifting_rounds }
-  var choice: Choice? = none
-  for round in 1..=rounds {
-    if @work_left <= stop_at { return false }
-    @work_left -= partial.narrowing_work(site)
-    if not partial.keep_within(@problem, budget) { return true }
-
-    prices = partial.prices(site, budget)
-    relaxed = partial.narrow(@problem, @cutoff, rate.tolls_for(prices)) else return true
-
-    // When the aim is a lower cost, a move is only worth making to get under the cutoff.
-    has_load_to_spare =
-      @aim is :cheaper and partial.relaxed_totals(@problem, relaxed).all(total => total < @cutoff)
-    rate.adjust(has_load_to_spare or partial.overspends(site, relaxed, prices))
-    if round == rounds { choice = partial.most_urgent_choice(@problem, relaxed) }
-    partial.shift_weight(@problem, relaxed, if is_root { round + 1 } else { drifting_parts })
-  }
-
-  if @aim is :lighter and partial.greatest_cost(site) <= budget { choice = none }
+  relaxed = @narrow(edit partial, edit rate, budget, is_root) else return true
+  is_all_affordable = @aim is :lighter and partial.greatest_cost(@problem.study.site) <= budget
+  choice = if is_all_affordable { none } else { partial.most_urgent_choice(@problem, relaxed) }
   Choice { antenna, home, is_moved } = choice else {
     @tune(edit partial)
     return @descend(partial, stop_at)
@@ -253,18 +339,65 @@ fn Searcher.choose_moves(
   var staying = copy partial
   staying.place(@problem, antenna, home)
   partial.forbid(antenna, home)
-  (first, second) = if is_moved { (partial, staying) } else { (staying, partial) }
-  @choose_moves(first, rate, is_root: false, stop_at: stop_at)
-    and @choose_moves(second, rate, is_root: false, stop_at: stop_at)
+  if is_moved {
+    @choose_moves(partial, rate, stop_at) and @choose_moves(staying, rate, stop_at)
+  } else {
+    @choose_moves(staying, rate, stop_at) and @choose_moves(partial, rate, stop_at)
+  }
+}
+
+// Rules out what it can by cost and by load, in rounds. The rate and the winds' weights are found
+// at the root, and then only drift. Returns the last relaxed assignment, or none if nothing is
+// left.
+fn Searcher.narrow(
+  edit self,
+  edit partial: Partial,
+  edit rate: Rate,
+  budget: Int,
+  is_root: Bool,
+) -> Assignment? {
+  proved require partial.is_sound(@problem.study) and @budget == budget
+  claim identical(self, Searcher { ..old self, work_left: @work_left })
+  claim partial.is_sound(@problem.study)
+  claim every rival: Arrangement {
+    if (old partial).can_become(@problem.study.site, rival) and @wants(rival) {
+      result is not none and partial.can_become(@problem.study.site, rival)
+    }
+  }
+
+  site = @problem.study.site
+  var round = 1
+  loop {
+    invariant round >= 1 and round <= tuning_rounds and partial.is_sound(@problem.study)
+    invariant every rival: Arrangement {
+      if (old partial).can_become(site, rival) and @wants(rival) { partial.can_become(site, rival) }
+    }
+
+    @work_left -= partial.narrowing_work(site)
+    if not partial.keep_within(@problem, budget) { return none }
+    prices = partial.prices(site, budget)
+    relaxed = try partial.narrow(@problem, @cutoff, rate.tolls_for(prices))
+
+    // When the aim is a lower cost, a move is only worth making to get under the cutoff.
+    has_load_to_spare =
+      @aim is :cheaper and partial.relaxed_totals(@problem, relaxed).all(total => total < @cutoff)
+    rate.adjust(has_load_to_spare or partial.overspends(site, relaxed, prices))
+    partial.shift_weight(@problem, relaxed, if is_root { round + 1 } else { drifting_parts })
+    if round >= (if is_root { tuning_rounds } else { drifting_rounds }) { return relaxed }
+    round += 1
+  }
 }
 
 fn Searcher.is_over_budget(self, partial: Partial) -> Bool {
+  proved require partial.is_sound(@problem.study)
+  claim if result { @has_exhausted(partial) }
+
   @budget is some(budget) and partial.least_cost(@problem.study.site) > budget
 }
 
 fn Searcher.descend(edit self, take partial: Partial, stop_at: Int) -> Bool {
   proved require partial.is_sound(@problem.study)
-  claim @problem == old @problem and @cutoff <= old @cutoff
+  claim @follows(old self)
   claim if result { @has_exhausted(old partial) }
   claim if every place in (old partial).arrangement { place is not none } { result }
 
@@ -278,9 +411,9 @@ fn Searcher.descend(edit self, take partial: Partial, stop_at: Int) -> Bool {
   @work_left -= partial.work(@problem)
   branches = partial.branches(@problem, @cutoff)
   for done, branch in branches {
+    invariant @follows(old self)
     invariant every rival: Arrangement {
-      if partial.can_become(@problem.study.site, rival)
-          and score_of(@problem.study, rival) < @cutoff {
+      if partial.can_become(@problem.study.site, rival) and @wants(rival) {
         every tried in 0..done { not branches[tried].leads_to(@problem.study, rival) }
       }
     }
@@ -298,11 +431,13 @@ fn Searcher.descend(edit self, take partial: Partial, stop_at: Int) -> Bool {
 // by placing a small group of antennas afresh while the rest stay as in the best arrangement.
 fn Searcher.improve(edit self, empty: Partial, allowance: Int) {
   proved require empty.is_sound(@problem.study) and empty.can_become_any(@problem.study.site)
-  claim @problem == old @problem and @cutoff <= old @cutoff
+  claim @follows(old self)
 
   stop_at = @work_left - allowance
   var rng = random.new(1), misses = 0
   while @work_left > stop_at and misses < groups_without_gain {
+    invariant @follows(old self)
+
     best = @best else return
     group = choose_group(@problem.study, best, edit rng)
     var rest = copy empty

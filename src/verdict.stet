@@ -1,5 +1,5 @@
 // Decides what to tell the owner. The search only proposes, and its answer is checked here.
-import ./costs
+import ./costs { cost_of }
 import ./goal { Goal }
 import ./partial { Problem }
 import ./rules
@@ -87,6 +87,47 @@ pub fn decide(study: Study, work: Size) -> Verdict {
 // Whether there's room is asked first, without regard to cost. So a mast that has none gets the
 // same verdict whatever the goal, and the searches by cost can start from an arrangement that fits.
 pub fn decide_for(study: Study, wanted: Goal, work: Size) -> Verdict {
+  // An offer keeps the rules, the limit and the budget.
+  claim if result is :fits(offer) { wanted.admits(study, offer.arrangement) }
+
+  // If it's called the best, none that could be offered comes before it, even in a tie.
+  claim if result is :fits(offer) and offer.is_best {
+    every rival: Arrangement {
+      if wanted.admits(study, rival) { wanted.is_as_well_met(study, offer.arrangement, rival) }
+    }
+  }
+
+  // The owner is asked for more money only if nothing could be offered without it.
+  claim if result is :over_budget(_) {
+    every arrangement: Arrangement { not wanted.admits(study, arrangement) }
+  }
+
+  // The budget that's said to be needed is above the given one, and is what some room costs.
+  claim if result is :over_budget(needed) | :maybe_over_budget(needed) {
+    wanted is :within(budget) and needed > budget and any arrangement: Arrangement {
+      Goal.lightest.admits(study, arrangement) and cost_of(study.site, arrangement) == needed
+    }
+  }
+
+  // Cost never turns a tenant away, or leaves room in doubt: those verdicts are `decide`'s. So is
+  // every verdict with no option, and on a mast that has no room.
+  claim if wanted is :lightest
+      or result is :no_room(_) | :undecided(_)
+      or (every arrangement: Arrangement { not Goal.lightest.admits(study, arrangement) }) {
+    decide(study, work) returned result
+  }
+
+  // Nobody is charged to make worse a mast that's fine as it stands.
+  claim every today: Arrangement {
+    if study.site.is_today(today) and Goal.lightest.admits(study, today) {
+      result is :fits(offer)
+        and is_as_good(study, offer.arrangement, today)
+        and if wanted is :cheapest { cost_of(study.site, offer.arrangement) == 0 }
+    }
+  } by {
+    costs.no_moves_are_free(study.site, today)
+  }
+
   by_load = decide(study, work)
   if by_load is :no_room(_) { return by_load }
 
@@ -97,12 +138,12 @@ pub fn decide_for(study: Study, wanted: Goal, work: Size) -> Verdict {
   }
 }
 
-fn find_cheapest(problem: Problem, by_load: Verdict, work: Size) -> Findings {
+inline fn find_cheapest(problem: Problem, by_load: Verdict, work: Size) -> Findings {
   start: Arrangement? = if by_load is :fits(offer) { offer.arrangement } else { none }
   goal.cheapest(problem, problem.study.site.load_limit, start, work)
 }
 
-fn decide_within(problem: Problem, budget: Budget, by_load: Verdict, work: Size) -> Verdict {
+inline fn decide_within(problem: Problem, budget: Budget, by_load: Verdict, work: Size) -> Verdict {
   study = problem.study
   var start = Findings { best: none, is_complete: false }, needed: Int? = none
   if by_load is :fits(offer) and costs.of(study.site, offer.arrangement) <= budget {
@@ -150,6 +191,12 @@ pub fn moves(site: Site, arrangement: Arrangement) -> List<Move> {
     if arrangement[antenna] is some(to) and site.antennas[antenna].mount_today() != some(to) {
       any move in result { move.antenna == antenna }
     }
+  }
+
+  // The antennas that are paid for are just those that are listed as leaving a mount.
+  claim every antenna in 0..site.antennas.size {
+    costs.is_move(site, arrangement, antenna)
+      == any move in result { move.antenna == antenna and move.from is not none }
   }
 
   // No antenna is listed twice.
