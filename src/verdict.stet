@@ -117,6 +117,11 @@ pub fn decide_for(study: Study, wanted: Goal, work: Size) -> Verdict {
     decide(study, work) returned result
   }
 
+  // The budget is left in doubt only if the search within it was cut short.
+  claim if result is :maybe_over_budget(_) {
+    any goal.within returned found { not found.is_complete }
+  }
+
   // Nobody is charged to make worse a mast that's fine as it stands.
   claim every today: Arrangement {
     if study.site.is_today(today) and Goal.lightest.admits(study, today) {
@@ -133,14 +138,16 @@ pub fn decide_for(study: Study, wanted: Goal, work: Size) -> Verdict {
 
   match wanted {
     :lightest => by_load
-    :cheapest => offer_in(study, find_cheapest(Problem(study), by_load, work)) else by_load
+    :cheapest => {
+      findings = goal.cheapest(Problem(study), study.site.load_limit, by_load.offered(), work)
+      offer_in(study, findings) else by_load
+    }
     :within(budget) => decide_within(Problem(study), budget, by_load, work)
   }
 }
 
-inline fn find_cheapest(problem: Problem, by_load: Verdict, work: Size) -> Findings {
-  start: Arrangement? = if by_load is :fits(offer) { offer.arrangement } else { none }
-  goal.cheapest(problem, problem.study.site.load_limit, start, work)
+fn Verdict.offered(self) -> Arrangement? {
+  if self is :fits(offer) { offer.arrangement } else { none }
 }
 
 inline fn decide_within(problem: Problem, budget: Budget, by_load: Verdict, work: Size) -> Verdict {
@@ -150,7 +157,7 @@ inline fn decide_within(problem: Problem, budget: Budget, by_load: Verdict, work
     start = Findings { best: offer.arrangement, is_complete: offer.is_best }
   } else {
     // This search doesn't depend on the budget, so asking again with the needed one gets an offer.
-    cheapest = find_cheapest(problem, by_load, work)
+    cheapest = search.cheapest_within(problem, study.site.load_limit, by_load.offered(), work)
     if cheapest.best is some(found) {
       cost = costs.of(study.site, found)
       if cost > budget and cheapest.is_complete { return :over_budget(cost) }
