@@ -3,7 +3,7 @@ import ./costs { cost_of }
 import ./partial { Problem }
 import ./rules
 import ./score { is_as_good, move_count }
-import ./search { Findings }
+import ./search { Branching, Findings }
 import ./site { Arrangement, Budget }
 import ./study { Study, is_within_limit, worst_leverage }
 
@@ -11,7 +11,13 @@ pub type Goal = lightest | cheapest | within(Budget)
 
 // Looks for the cheapest arrangement whose load is `load_limit` or less. Ties go to the lightest,
 // and then the fewest moves. It improves on `start`, which has to be within that limit.
-pub fn cheapest(problem: Problem, load_limit: Int, start: Arrangement?, work: Size) -> Findings {
+pub fn cheapest(
+  problem: Problem,
+  load_limit: Int,
+  start: Arrangement?,
+  work: Size,
+  branching: Branching = :by_moves,
+) -> Findings {
   spec study = problem.study
   proved require load_limit <= study.site.load_limit
   proved require if start is some(known) { rules.keeps_rules(study.site, known) }
@@ -31,9 +37,10 @@ pub fn cheapest(problem: Problem, load_limit: Int, start: Arrangement?, work: Si
     }
   }
 
-  by_cost = search.cheapest_within(problem, load_limit, start, work)
+  by_cost = search.cheapest_within(problem, load_limit, start, work, branching)
   found = by_cost.best else return by_cost
-  by_load = search.lightest_within(problem, costs.of(problem.study.site, found), found, work / 3)
+  by_load =
+    search.lightest_within(problem, costs.of(problem.study.site, found), found, work / 3, branching)
   Findings { best: by_load.best, is_complete: by_cost.is_complete and by_load.is_complete }
 }
 
@@ -73,6 +80,8 @@ pub fn within(problem: Problem, budget: Budget, take start: Findings, work: Size
     costs.no_moves_are_free(study.site, today)
   }
 
+  // If the search by load alone settled this mast, its way is the quickest through the ties too.
+  branching: Branching = if start.is_complete { :by_mounts } else { :by_moves }
   by_load = if start.is_complete {
     start
   } else {
@@ -80,7 +89,7 @@ pub fn within(problem: Problem, budget: Budget, take start: Findings, work: Size
   }
 
   if by_load.is_complete and by_load.best is some(found) and problem.study.allows(found) {
-    return cheapest(problem, problem.study.worst_load(found), found, work)
+    return cheapest(problem, problem.study.worst_load(found), found, work, branching)
   }
 
   by_load

@@ -36,9 +36,19 @@ pub fn search(study: Study, work: Size) -> Findings {
   Findings { best: searcher.best, is_complete }
 }
 
+// How a search by cost goes on while the budget could run out. It's usually quicker to settle which
+// antennas move before asking where to, unless the load alone rules out nearly everything.
+pub type Branching = by_moves | by_mounts
+
 // Like `search`, among the arrangements that cost no more than the budget. It improves on `start`,
 // which has to be one of those.
-pub fn lightest_within(problem: Problem, budget: Int, start: Arrangement?, work: Size) -> Findings {
+pub fn lightest_within(
+  problem: Problem,
+  budget: Int,
+  start: Arrangement?,
+  work: Size,
+  branching: Branching = :by_moves,
+) -> Findings {
   spec study = problem.study
   proved require if start is some(known) { rules.keeps_rules(study.site, known) }
   claim if result.best is some(best) {
@@ -54,7 +64,7 @@ pub fn lightest_within(problem: Problem, budget: Int, start: Arrangement?, work:
     }
   }
 
-  var searcher = Searcher { problem, work_left: work, budget }
+  var searcher = Searcher { problem, branching, work_left: work, budget }
   if start is some(known) { searcher.consider(known, problem.score(known)) }
   is_complete = searcher.lighten(Partial(problem), work)
   Findings { best: searcher.best, is_complete }
@@ -67,6 +77,7 @@ pub fn cheapest_within(
   load_limit: Int,
   start: Arrangement?,
   work: Size,
+  branching: Branching = :by_moves,
 ) -> Findings {
   spec study = problem.study
   proved require if start is some(known) { rules.keeps_rules(study.site, known) }
@@ -86,6 +97,7 @@ pub fn cheapest_within(
   var searcher = Searcher {
     problem,
     aim: :cheaper,
+    branching,
     work_left: work,
     cutoff: least_score(site, load_limit + 1),
   }
@@ -113,6 +125,7 @@ type Aim = lighter | cheaper
 type Searcher {
   problem: read Problem,
   aim: Aim = :lighter,
+  branching: Branching = :by_moves,
   work_left: Int,
   best: Arrangement? = none,
   cutoff: Int = Int.max_value(),  // Only a lower score than this is of interest.
@@ -212,7 +225,7 @@ fn Searcher.cheapen(edit self, empty: Partial, work: Size) -> Bool {
   }
 
   @explore_without_moves(empty, work / 20)
-  @try_small_budgets(empty, @work_left * 3 / 4)
+  if @branching is :by_moves { @try_small_budgets(empty, @work_left * 3 / 4) }
   if @explore(empty, @work_left / 3) { return true }
 
   @improve(empty, @work_left * 2 / 3)
@@ -308,8 +321,8 @@ fn Searcher.explore_within_limit(edit self, start: Partial) -> Bool {
   @explore(start, @work_left)
 }
 
-// While the budget could run out, this settles which antennas move before it asks where to. There
-// are far fewer ways to choose two antennas than to choose two moves.
+// Settles which antennas move, and leaves it to `descend` to say where to. There are far fewer ways
+// to choose two antennas than to choose two moves.
 fn Searcher.choose_moves(
   edit self,
   take partial: Partial,
@@ -329,8 +342,9 @@ fn Searcher.choose_moves(
   prove not every place in partial.arrangement { place is not none }
 
   relaxed = @narrow(edit partial, edit rate, budget, is_root) else return true
-  is_all_affordable = @aim is :lighter and partial.greatest_cost(@problem.study.site) <= budget
-  choice = if is_all_affordable { none } else { partial.most_urgent_choice(@problem, relaxed) }
+  is_by_mounts = @branching is :by_mounts
+    or @aim is :lighter and partial.greatest_cost(@problem.study.site) <= budget
+  choice = if is_by_mounts { none } else { partial.most_urgent_choice(@problem, relaxed) }
   Choice { antenna, home, is_moved } = choice else {
     @tune(edit partial)
     return @descend(partial, stop_at)

@@ -184,3 +184,12 @@ test "a search by cost that's cut short never says more than it knows" (seed: u6
     }
   }
 }
+
+test "an ample budget is settled on a medium mast, at the load that no budget gives" (seed: u64) {
+  study = model.with_costs(model.with_limit(model.medium_study(seed), 1_000_000), seed)
+  :fits(lightest) = decide(study, 1_000_000_000) else return
+  expect decide_for(study, :within(1_000_000_000_000), 1_000_000_000) is :fits(offer)
+    and offer.is_best
+    and study.worst_load(offer.arrangement) == study.worst_load(lightest.arrangement)
+    and model.cost(study.site, offer.arrangement) <= model.cost(study.site, lightest.arrangement)
+}
