@@ -395,3 +395,16 @@ test "a budget that's out of range, or given with --cheapest, exits with 2" with
     }
   })
 }
+
+test "an unlisted tenant has one line however it's spelled, even if its moves are free"
+    with scenarios {
+  site = ipe_json
+    .replace(`{"name": "Rádio Ipê", "outage_cost": 5000},`, "")
+    .replace("RÁDIO IPÊ", ` Ra\u0301dio Ipê `)
+    .replace(`"move_cost": 3000`, `"move_cost": 0`)
+    .replace(`"move_cost": 1500`, `"move_cost": 0`)
+  with_site(site, () => {
+    expect run_command(each("--cheapest site.json", "--budget 0 site.json")).stdout
+      .contains("\n\nCost of the moves: 0\n  Rádio Ipê: 0 (outage 0, FM 0, Link 0)\n\n")
+  })
+}
