@@ -55,4 +55,5 @@ wouldn't fit.
   printed even if nothing moves, and a tenant whose moves are free still has a line.
 - Where no arrangement keeps the rules and the limit, the options don't change the report.
 - If nothing is within the budget, but the search can't tell whether more money would find room, it's
-  "Undecided" and not "Over budget".
+  "Undecided" and not "Over budget". If it found room over the budget but couldn't rule out room
+  within it, the "Undecided" line says "room within the budget".

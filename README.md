@@ -2,13 +2,14 @@
 
 Says whether another tenant fits on a broadcast mast. It gives each antenna a height and a face so
 that the wind leverage, in the worst wind, is as low as it can find, with the fewest moves to settle
-a tie. It prints that arrangement beside today's and the old rule's ("the highest free mount"), with
-their loads and the moves, for an engineer to review.
+a tie. Or it finds the cheapest way to make room, or the lightest within a budget. It prints that
+arrangement beside today's and the old rule's ("the highest free mount"), with their loads and the
+moves, for an engineer to review.
 
 **The old Python module wasn't supplied, so legacy/mast_calc.py is a stand-in.** Every load comes
 from its guessed formula: 0.735 × speed² × area across the wind × height, rounded up for each antenna.
 To use the real module, put it there, and adapt the two calls in src/legacy.py. NOTES.md has the
-other open questions.
+finer rules.
 
 ## Running it
 Building needs Python 3.11 or later and a C compiler. Keep main.foreign/ beside the program.
@@ -67,22 +68,30 @@ say that the program can't crash. A load in them is the sum of the leverages tha
 of which is taken to six decimals and then rounded up to a whole newton metre.
 
 It's **proved** that:
-- **The site is the one in the file.** No mount, wind, separation, pointing, `fixed` or number is lost
-  or changed in reading. A file that fits the format is refused only if it has no wind, repeats a name
-  or a mount, names one that isn't there, or contradicts itself.
+- **The site is the one in the file.** No mount, wind, separation, pointing, `fixed`, cost or other
+  number is lost or changed in reading, and a listed tenant has just its own antennas. A file that
+  fits the format is refused only if it has no wind, repeats a name or a mount, names one that isn't
+  there, gives a new antenna a `move_cost`, or contradicts itself.
 - **An offer keeps every rule.** Each antenna has a mount of its own, that's high enough and points the
   right way. Fixed antennas stay put, every separation is kept, no antennas overlap on a face, and
   the load is within the limit in every listed wind. Each offer is also checked again as it's made.
-- **"There is no room" is true.** No arrangement at all keeps those rules.
+- **An offer is within the budget,** and "Cost of the moves" is exactly the cost of the listed moves.
+- **"There is no room" is true.** No arrangement at all keeps those rules, at any cost. On such a mast,
+  the verdict is the same with either option as with neither.
 - **"No arrangement is lighter" is true,** and none that's as light has fewer moves.
+- **"No arrangement within the limit is cheaper" is true,** and so is **"No arrangement within the
+  budget of N is lighter".** Their ties are settled as in the table above.
+- **"Over budget" is true,** and the budget that would be needed is the exact cost of an arrangement
+  that keeps the rules and the limit. A lower one may do too, if the search couldn't try everything.
 - **A mast that's fine today isn't made worse.** If no antenna is new, and today's arrangement keeps
-  every rule, there is room, and the offer is either lighter than today's or has no moves.
+  every rule, there is room, and the offer is either lighter than today's or has no moves. That
+  holds with either option too, and with `--cheapest` the offer costs nothing.
 - **The limit that would be needed is enough.** It's the exact worst load of an arrangement that keeps
   the placement rules. A lower limit may do too, if the search couldn't try everything.
 - **"Undecided"** is said only if the search stopped early, with nothing that it could offer.
 - **The moves** name just the antennas whose mounts change, once each, with the right mounts. None of
   them is a fixed antenna.
-- **The report** opens with the right verdict, and exit codes 0 and 1 agree with it. Apart from
+- **The report** opens with the right verdict, and exit codes 0, 1 and 5 agree with it. Apart from
   `--help`, a run that prints no report exits with 2 or 4, unless it crashes. Each mount and load in
   its tables is that of the arrangement named above it, and each line of the moves has the right
   antenna and mounts. The placement rules that are found broken, today and by the old rule, are
@@ -94,13 +103,18 @@ These are **only tested**:
   it settle generated masts of up to ten antennas, and full ones whose antennas are about equally
   long, and place masts of 40 and 200. A nearly full mast of 20 or more, with antennas of many
   lengths, can stay "Undecided" even at ten times the default effort.
+- That the searches by cost get to an answer. Tests have them settle generated masts of up to ten
+  antennas, and masts of 60 where three new ones fit after two moves. With many more moves than that,
+  on a mast of 40 or more, they often stop early, and the offer can then be well short of the best.
+- That asking again with the budget that would be needed, at the same effort, gets an offer.
 - That where a new antenna fits with no moves, the offer is at least as light as that.
 - Everything in Python: the leverages, and the old rule's arrangement. The tests can't show that the
   stand-in's formula is the owner's.
 - The rest of the printing: laying out and joining the report's parts, writing a mount's or a wind's
-  name, the headline's figures, the antennas that no mount suits, the sentence for each broken rule,
-  and how far a load is over the limit. test/whole_report.py works out every line by itself for 150
-  small masts, and test/large.py checks all but the headline for the two large ones.
+  name, the headline's figures, each tenant's line of the cost, the antennas that no mount suits, the
+  sentence for each broken rule, and how far a load is over the limit. test/whole_report.py works out
+  every line by itself for 150 small masts, and test/large.py checks all but the headline for the two
+  large ones.
 
 The program reads only the file that it's given. Python runs in a sandbox, without your files or
 the network.
