@@ -53,22 +53,12 @@ pub fn split(site: Site, is_moved: [Bool], is_undecided: [Bool]) -> List<Int> {
   }
 
   for done, outage in site.outages {
-    invariant found.size == site.antennas.size and every price in found { price >= 0 }
     invariant every more: List<Bool> {
       if covers(more, is_moved) { is_split(site, site.outages[..done], is_moved, found, more) }
     }
 
     if outage.antennas.any(antenna => is_moved[antenna]) { continue }
     share_out(outage.cost, outage.antennas.filter(antenna => is_undecided[antenna]), edit found)
-  }
-
-  prove every more: List<Bool> {
-    if covers(more, is_moved) {
-      moving_cost(site, is_moved) + marked_sum(found, more) <= moving_cost(site, more)
-    }
-  } by {
-    unfold moving_cost(site, is_moved)
-    unfold moving_cost(site, more)
   }
 
   found
@@ -84,8 +74,6 @@ fn share_out(cost: Cost, sharers: [Size], edit prices: [Int]) {
   if sharers.is_empty() { return }
   share = cost / sharers.size
   for done, antenna in sharers {
-    invariant prices.size == old prices.size
-      and every at, price in prices { price >= (old prices)[at] }
     invariant every more: List<Bool> {
       marked_sum(prices, more)
         <= marked_sum(old prices, more) + if has_any(sharers, more) { done * share } else { 0 }
@@ -106,9 +94,7 @@ pub fn of(site: Site, arrangement: Arrangement) -> Int {
   require arrangement.size == site.antennas.size
   claim result == cost_of(site, arrangement)
 
-  is_moved = site.moved_in(arrangement)
-  prove is_moved == moves_in(site, arrangement)
-  of_moving(site, is_moved)
+  of_moving(site, site.moved_in(arrangement))
 }
 
 pub spec fn cost_of(site: Site, arrangement: [Size?]) -> Int {

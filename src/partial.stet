@@ -12,7 +12,7 @@ import ./score { antenna_scores, are_weights, is_sum, score_of, weighted, wind_s
 import ./site { Antenna, Arrangement, Mount, Site }
 import ./slots { Slots }
 import ./stacks { Stack }
-import ./study { Study, worst_leverage }
+import ./study { Study }
 import ./tolls { Prices }
 
 // What stays the same throughout a search.
@@ -64,10 +64,6 @@ pub fn Problem.score(self, arrangement: Arrangement) -> Int {
 
   moves = @study.site.moved_in(arrangement).count(is_moved => is_moved)
   prove moves == score.move_count(@study.site, arrangement)
-  prove score_of(@study, arrangement)
-      == score.score_for(@study.site, worst_leverage(@study, arrangement), moves) by {
-    unfold score_of(@study, arrangement)
-  }
 
   least_score(@study.site, @study.worst_load(arrangement)) + moves
 }

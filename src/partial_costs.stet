@@ -76,7 +76,6 @@ pub fn Partial.keep_within(edit self, problem: Problem, budget: Int) -> Bool {
 
   site = problem.study.site
   loop {
-    invariant @is_sound(problem.study)
     invariant every rival: Arrangement {
       if (old self).can_afford(site, budget, rival) { @can_become(site, rival) }
     }
@@ -85,7 +84,6 @@ pub fn Partial.keep_within(edit self, problem: Problem, budget: Int) -> Bool {
     staying = @bound_to_stay(site, budget)
     if staying.is_empty() { return true }
     for (antenna, home) in staying {
-      invariant @is_sound(problem.study)
       invariant every rival: Arrangement {
         if (old self).can_afford(site, budget, rival) { @can_become(site, rival) }
       }
@@ -229,14 +227,6 @@ fn Partial.drop_cells(edit self, problem: Problem, bounds: [List<Int>], cutoff: 
   }
 
   for row, edit cells in @rows { cells = cells_below(cells, bounds[row], cutoff) }
-  prove every rival: Arrangement {
-    if (old self).are_fair(bounds, problem.study, rival)
-        and score_of(problem.study, rival) < cutoff {
-      every row in 0..@rows.size {
-        @rows[row].has((old @rows)[row][(old self).pick(rival, row)])
-      }
-    }
-  }
 }
 
 fn with_toll(cells: [Cell], home: Size?, toll: Int) -> List<Cell> {

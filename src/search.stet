@@ -106,8 +106,6 @@ pub fn cheapest_within(
   is_complete = searcher.cheapen(Partial(problem), work)
   prove every rival: Arrangement {
     (score_of(study, rival) < searcher.cutoff) == (worst_leverage(study, rival) <= load_limit)
-  } by {
-    unfold score_of(study, rival)
   }
 
   Findings { best: searcher.best, is_complete }
@@ -199,6 +197,7 @@ fn Searcher.lighten(edit self, empty: Partial, work: Size) -> Bool {
       @best is some(best) and is_as_good(study, best, rival)
     }
   } by {
+    // A cutoff at the limit shuts out nothing that's within it.
     score.scores_show_an_overload(study, rival)
     if @best is some(best) { score.scores_give_the_order(study, best, rival) }
   }
@@ -246,8 +245,6 @@ fn Searcher.try_small_budgets(edit self, empty: Partial, allowance: Int) {
     List.filled_by(nothing.size, antenna => costs.of_also_moving(site, nothing, antenna))
   var trial = single_moves.filter(cost => cost > 0).min() else return
   while trial < (budget else costs.of_moving(site, List.filled(nothing.size, true))) {
-    invariant @follows(old self) and @best == old @best and @budget == budget
-
     @budget = trial
     _ = @explore(empty, (@work_left - stop_at) / 2)
     if @budget != trial { return }
@@ -382,7 +379,6 @@ fn Searcher.narrow(
   site = @problem.study.site
   var round = 1
   loop {
-    invariant round >= 1 and round <= tuning_rounds and partial.is_sound(@problem.study)
     invariant every rival: Arrangement {
       if (old partial).can_become(site, rival) and @wants(rival) { partial.can_become(site, rival) }
     }
@@ -425,7 +421,6 @@ fn Searcher.descend(edit self, take partial: Partial, stop_at: Int) -> Bool {
   @work_left -= partial.work(@problem)
   branches = partial.branches(@problem, @cutoff)
   for done, branch in branches {
-    invariant @follows(old self)
     invariant every rival: Arrangement {
       if partial.can_become(@problem.study.site, rival) and @wants(rival) {
         every tried in 0..done { not branches[tried].leads_to(@problem.study, rival) }
@@ -450,8 +445,6 @@ fn Searcher.improve(edit self, empty: Partial, allowance: Int) {
   stop_at = @work_left - allowance
   var rng = random.new(1), misses = 0
   while @work_left > stop_at and misses < groups_without_gain {
-    invariant @follows(old self)
-
     best = @best else return
     group = choose_group(@problem.study, best, edit rng)
     var rest = copy empty
