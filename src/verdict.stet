@@ -122,6 +122,19 @@ pub fn decide_for(study: Study, wanted: Goal, work: Size) -> Verdict {
     any goal.within returned found { not found.is_complete }
   }
 
+  // No search's find is held back if it could be offered.
+  claim every decide returned first {
+    if first is :fits(offer) and wanted.admits(study, offer.arrangement) { result is :fits(_) }
+  }
+
+  claim every goal.cheapest returned found {
+    if found.best is some(best) and wanted.admits(study, best) { result is :fits(_) }
+  }
+
+  claim every goal.within returned found {
+    if found.best is some(best) and wanted.admits(study, best) { result is :fits(_) }
+  }
+
   // Nobody is charged to make worse a mast that's fine as it stands.
   claim every today: Arrangement {
     if study.site.is_today(today) and Goal.lightest.admits(study, today) {
