@@ -22,7 +22,7 @@ data Options {
   effort: Effort = 10,  // how long to search, very roughly in seconds
   cheapest: Bool,       // propose the cheapest arrangement, and not the lightest
   budget: Budget?,      // propose the lightest whose moves cost N or less
-} where not cheapest or budget is none, "give --cheapest or --budget, and not both"
+}
 
 Options is cli.Cli {
   site as "SITE", effort as "--effort N", budget as "--budget N"
@@ -59,8 +59,8 @@ fn main() -> u8 {
     any cli.read<Options>(_) returned asked {
       match wanted {
         :lightest => not asked.cheapest and asked.budget is none
-        :cheapest => asked.cheapest
-        :within(budget) => asked.budget == budget
+        :cheapest => asked.cheapest and asked.budget is none
+        :within(budget) => not asked.cheapest and asked.budget == budget
       }
     }
   }
@@ -88,6 +88,10 @@ fn main() -> u8 {
     or verdict.decide_for returned _ and io.write_stdout returned _
 
   options = cli.read<Options>("mast") catch e { return cli.report(e) }
+  if options.cheapest and options.budget is not none {
+    return cli.report(cli.invalid("mast", "give --cheapest or --budget, and not both"))
+  }
+
   source = io.read(options.site.path()) catch e { return report_error(exit_bad_input, "{e}") }
   site = site_file.parse(source) catch e {
     return report_error(exit_bad_input, "{options.site}: {e.message}")
