@@ -20,12 +20,14 @@ Building needs Python 3.11 or later and a C compiler. Keep main.foreign/ beside 
     tmp/main --cheapest examples/ipe.json
     tmp/main --budget 16500 examples/ipe.json
 
-[examples/serra.txt](examples/serra.txt) is what the first two print. `--effort` is how long to search, very
-roughly in seconds, and is 10 by default. The same site and effort always give the same report. On
-a large or crowded mast the search may stop before it has ruled out a lighter arrangement, and says so.
+[examples/serra.txt](examples/serra.txt) is what the first two print. `--effort` is how long to
+search, very roughly in seconds, and is 10 by default. The same site and options always give the same
+report. On a large or crowded mast the search may stop before it has ruled out a better arrangement,
+and says so.
 
 By default, cost plays no part. With either of these options, but not both, the report also gives the
-cost of the moves, tenant by tenant, and the search can take two or three times as long.
+cost of the moves, tenant by tenant. They search by load first and then by cost, so they may spend
+up to about three times the `--effort`.
 
 | Option | Proposes, within the rules and the limit | Ties go to |
 |-|-|-|
