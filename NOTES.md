@@ -1,7 +1,12 @@
 # Notes
 
 ## Open questions for the owner
-None. But **legacy/mast_calc.py is still a stand-in,** written from the spec's description, and its
+1. With `--kn`, should the limit that "would be needed" be rounded up? It is, and not to the nearest
+   tenth like a load, because of rule 9: 182045 N·m is shown as 182.1, since 182.0 isn't enough.
+2. With `--kn`, how should the site's own limit be rounded? It's rounded like a load, except that
+   "There is no room" rounds it down where it would otherwise match the limit that's needed.
+
+Also, **legacy/mast_calc.py is still a stand-in,** written from the spec's description, and its
 formula is a guess. Put the real module in its place before relying on a load. The search needs a
 mast's load to be the sum of its antennas' loads, so a module in which antennas shelter each other
 wouldn't fit.
@@ -16,12 +21,15 @@ wouldn't fit.
 7. The listed moves turn today's mast into the offered arrangement.
 8. An arrangement is called the lightest only if none is lighter, the lightest within a budget only
    if none within it is lighter, and the cheapest only if none within the limit is cheaper.
-9. A limit or a budget that's said to be needed is enough for some arrangement.
+9. A limit or a budget that's said to be needed is enough for some arrangement, as it's printed.
 10. A mast that keeps every rule today, with nothing to install, has room, and is never offered a
     heavier arrangement.
 11. An offer never costs more than the budget, and its printed cost is exactly that of its listed
     moves.
 12. "Over budget" is said only if there is room, and none of it is within the budget.
+13. The verdict, the exit code, the proposed arrangement, its moves and its cost are the same with
+    `--kn` as without it.
+14. Without `--kn`, every load and limit is printed exactly, in whole newton metres.
 
 ## Other rules
 - A separation is the difference in height between two mounts, whatever their faces. It's from centre
@@ -57,3 +65,7 @@ wouldn't fit.
 - If nothing is within the budget, but the search can't tell whether more money would find room, it's
   "Undecided" and not "Over budget". If it found room over the budget but couldn't rule out room
   within it, the "Undecided" line says "room within the budget".
+- With `--kn`, loads and limits are in kN·m, with a point, one decimal and no thousands separator. A
+  load is rounded to the nearest tenth, and a half goes up.
+- How far a load is over the limit is worked out in N·m, and then rounded like a load, but is never
+  shown as less than 0.1 kN·m. So a load can look equal to the limit and still be over it.
