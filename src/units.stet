@@ -1,0 +1,33 @@
+// Writes loads and limits, which are worked out in whole newton metres, in the report's unit.
+
+// `step` is how many newton metres a figure's last digit stands for.
+pub table Unit      | symbol: Str | step: Int {
+  newton_metres     | "N·m"       | 1
+  kilonewton_metres | "kN·m"      | 100
+}
+
+// Rounds to the nearest step, and a half goes up. There's no thousands separator, since a comma
+// marks the decimals in Brazil.
+pub fn Unit.figure(self, load: Int) -> Text {
+  require load >= 0
+
+  match self {
+    :newton_metres => "{load}"
+    :kilonewton_metres => {
+      tenths = (load + 50) / 100
+      "{tenths / 10}.{tenths % 10}"
+    }
+  }
+}
+
+pub fn Unit.amount(self, load: Int) -> Text { "{@figure(load)} {@symbol}" }
+
+// An arrangement that's over the limit is never said to be over it by nothing.
+pub fn Unit.excess(self, excess: Int) -> Text {
+  require excess > 0
+
+  @amount(max(excess, @step))
+}
+
+// This is rounded up, since any less wouldn't be enough.
+pub fn Unit.needed_limit(self, load: Int) -> Text { @amount(load.round_up(@step)) }
