@@ -1,4 +1,4 @@
-// mast [--cheapest | --budget N] [--effort N] SITE
+// mast [--cheapest | --budget N] [--effort N] [--kn] SITE
 //
 // Reads a mast's description, and prints the old rule's arrangement beside a proposed one.
 import cli
@@ -10,6 +10,7 @@ import ./legacy
 import ./report
 import ./site { Budget }
 import ./site_file
+import ./units { Unit }
 import ./verdict { Verdict }
 
 type Effort = Int where 1 <= it <= 1_000_000
@@ -22,6 +23,7 @@ data Options {
   effort: Effort = 10,  // how long to search, very roughly in seconds
   cheapest: Bool,       // propose the cheapest arrangement, and not the lightest
   budget: Budget?,      // propose the lightest whose moves cost N or less
+  kn: Bool,             // give loads and limits in kN·m, and not N·m
 }
 
 Options is cli.Cli {
@@ -30,6 +32,10 @@ Options is cli.Cli {
 
 fn Options.goal(self) -> Goal {
   if @budget is some(budget) { :within(budget) } else if @cheapest { :cheapest } else { :lightest }
+}
+
+fn Options.unit(self) -> Unit {
+  if @kn { :kilonewton_metres } else { :newton_metres }
 }
 
 table exit_code_of(answer: Verdict) -> u8 {
@@ -66,7 +72,7 @@ fn main() -> u8 {
   }
 
   // The report and the exit code give the verdict on that site.
-  claim before report.report(study, old_arrangement, answer, wanted) {
+  claim before report.report(study, old_arrangement, answer, wanted, _) {
     verdict.decide_for(study, wanted, _) returned answer
       and legacy.old_arrangement(study.site) returned old_arrangement
   }
@@ -110,7 +116,8 @@ fn main() -> u8 {
   }
 
   answer = verdict.decide_for(study, options.goal(), options.effort * work_per_effort)
-  io.write_stdout(report.report(study, old_arrangement, answer, options.goal())) catch e {
+  output = report.report(study, old_arrangement, answer, options.goal(), options.unit())
+  io.write_stdout(output) catch e {
     return report_error(exit_failed, "the report is incomplete: {e}")
   }
 

@@ -5,6 +5,7 @@ import ./goal { Goal }
 import ./rules { Breach }
 import ./site { Arrangement, Site }
 import ./study { Study, is_within_limit, total_leverage, worst_leverage }
+import ./units { Unit, figure_of }
 import ./verdict { Move, Verdict }
 
 data Column { title: Text, arrangement: Arrangement }
@@ -17,14 +18,17 @@ pub fn report(
   old_arrangement: Arrangement,
   answer: Verdict,
   wanted: Goal = :lightest,
+  unit: Unit = :newton_metres,
 ) -> Text {
   // Each part is made from the arrangement that its title names.
   claim before mount_rows(site, columns) {
     site == study.site and are_columns(columns, site, old_arrangement, answer)
   }
 
-  claim before load_rows(shown, columns) {
-    shown == study and are_columns(columns, study.site, old_arrangement, answer)
+  claim before load_rows(shown, columns, written_in) {
+    shown == study
+      and written_in == unit
+      and are_columns(columns, study.site, old_arrangement, answer)
   }
 
   claim before moves_section(site, arrangement) {
@@ -41,8 +45,9 @@ pub fn report(
       and verdict.moves(site, offer.arrangement) returned moves
   }
 
-  claim before faults_section(shown, subject, arrangement, breaches) {
+  claim before faults_section(shown, subject, arrangement, breaches, written_in) {
     shown == study
+      and written_in == unit
       and (subject == todays_subject and arrangement == study.site.today()
         or subject == old_subject and arrangement == old_arrangement)
       and every breach: Breach {
@@ -53,8 +58,12 @@ pub fn report(
   }
 
   // It opens with the verdict.
-  claim any headline(shown, said, asked) returned opening {
-    shown == study and said == answer and asked == wanted and result.starts_with(opening)
+  claim any headline(shown, said, asked, written_in) returned opening {
+    shown == study
+      and said == answer
+      and asked == wanted
+      and written_in == unit
+      and result.starts_with(opening)
   }
 
   site = study.site
@@ -68,7 +77,7 @@ pub fn report(
 
   var sections: List<Text> = [
     unicode.format_table(mount_rows(site, columns), []),
-    unicode.format_table(load_rows(study, columns), [Align.left, :right, :right, :right]),
+    unicode.format_table(load_rows(study, columns, unit), [Align.left, :right, :right, :right]),
   ]
   if answer is :fits(offer) {
     sections.push(moves_section(site, offer.arrangement))
@@ -77,11 +86,10 @@ pub fn report(
 
   // A new antenna isn't meant to have a mount today.
   today = rules.breaches(site, site.today()).filter(breach => breach is not :unplaced(_))
-  sections.push(faults_section(study, todays_subject, site.today(), today))
-  sections.push(
-    faults_section(study, old_subject, old_arrangement, rules.breaches(site, old_arrangement))
-  )
-  headline(study, answer, wanted) + "\n" + sections.join("\n")
+  sections.push(faults_section(study, todays_subject, site.today(), today, unit))
+  old_breaches = rules.breaches(site, old_arrangement)
+  sections.push(faults_section(study, old_subject, old_arrangement, old_breaches, unit))
+  headline(study, answer, wanted, unit) + "\n" + sections.join("\n")
 }
 
 spec fn are_columns(
@@ -101,7 +109,7 @@ spec fn are_columns(
     }
 }
 
-fn headline(study: Study, answer: Verdict, wanted: Goal) -> Text {
+fn headline(study: Study, answer: Verdict, wanted: Goal, unit: Unit) -> Text {
   claim result.starts_with(match answer {
     :fits(_) => "There is room."
     :no_room(_) => "There is no room."
@@ -130,25 +138,25 @@ fn headline(study: Study, answer: Verdict, wanted: Goal) -> Text {
     result.ends_with("a budget of {needed}.\n")
   }
 
-  claim before lightest_line(shown) {
-    answer is :no_room(lightest) | :undecided(lightest) and shown == lightest
+  claim before lightest_line(shown, written_in) {
+    answer is :no_room(lightest) | :undecided(lightest) and shown == lightest and written_in == unit
   }
 
-  limit = "the limit of {study.site.load_limit} N·m"
+  limit = "the limit of {unit.amount(study.site.load_limit)}"
   match answer {
     :fits(offer) => {
-      load = study.worst_load(offer.arrangement)
-      "There is room. The proposed arrangement's worst load is {load} N·m, within {limit}.\n"
+      load = unit.amount(study.worst_load(offer.arrangement))
+      "There is room. The proposed arrangement's worst load is {load}, within {limit}.\n"
         + quality_line(wanted, offer.is_best)
     }
     :no_room(lightest) => {
       "There is no room. No arrangement keeps the placement rules and {limit}.\n"
-        + lightest_line(lightest)
+        + lightest_line(lightest, unit)
         + unmountable_lines(study.site)
     }
     :undecided(lightest) => {
       "Undecided. The search stopped before it found room or ruled it out. Try a greater --effort.\n"
-        + lightest_line(lightest)
+        + lightest_line(lightest, unit)
     }
     :over_budget(needed) => {
       :within(budget) = wanted else panic("only a budget can be too small")
@@ -175,11 +183,12 @@ fn cheapest_line(needed: Int) -> Text {
   "The cheapest one found would need a budget of {needed}.\n"
 }
 
-fn lightest_line(lightest: Int?) -> Text {
-  claim if lightest is some(load) { result.ends_with("a limit of {load} N·m.\n") }
+fn lightest_line(lightest: Int?, unit: Unit) -> Text {
+  claim if lightest is some(load) { result.ends_with("a limit of {unit.needed_limit(load)}.\n") }
 
   load = lightest else return "None was found that keeps the placement rules.\n"
-  "The lightest one found that keeps the placement rules would need a limit of {load} N·m.\n"
+  needed = unit.needed_limit(load)
+  "The lightest one found that keeps the placement rules would need a limit of {needed}.\n"
 }
 
 fn unmountable_lines(site: Site) -> Text {
@@ -227,8 +236,7 @@ fn mount_rows(site: Site, columns: [Column]) -> List<List<Text>> {
   rows
 }
 
-// Loads have no thousands separator, since a comma marks the decimals in Brazil.
-fn load_rows(study: Study, columns: [Column]) -> List<List<Text>> {
+fn load_rows(study: Study, columns: [Column], unit: Unit) -> List<List<Text>> {
   require columns.all(column => study.site.can_hold(column.arrangement))
   claim result.size == study.site.winds.size + 2
   claim every row in result { row.size == 1 + columns.size }
@@ -237,34 +245,36 @@ fn load_rows(study: Study, columns: [Column]) -> List<List<Text>> {
   // Under each title is that arrangement's load in each wind, and then the greatest of those.
   claim every w in 0..study.site.winds.size {
     every c, column in columns {
-      result[1 + w][1 + c] == signed_decimal(total_leverage(study, column.arrangement, w))
+      result[1 + w][1 + c] == figure_of(unit, total_leverage(study, column.arrangement, w))
     }
   }
 
   claim every c, column in columns {
-    result[result.size - 1][1 + c] == signed_decimal(worst_leverage(study, column.arrangement))
+    result[result.size - 1][1 + c] == figure_of(unit, worst_leverage(study, column.arrangement))
   }
 
-  var rows: List<List<Text>> = [loads_row("Load in N·m", columns, column => column.title)]
+  var rows: List<List<Text>> = [loads_row("Load in {unit.symbol}", columns, column => column.title)]
   for index, wind in study.site.winds {
     from = wind.from.text().without_trailing_zeros()
     speed = wind.speed.text().without_trailing_zeros()
     title = "From {from}° at {speed} m/s"
-    rows.push(wind_row(study, index, title, columns))
+    rows.push(wind_row(study, index, title, columns, unit))
   }
 
-  rows.push(loads_row("Worst", columns, column => "{study.worst_load(column.arrangement)}"))
+  rows.push(
+    loads_row("Worst", columns, column => unit.figure(study.worst_load(column.arrangement)))
+  )
   rows
 }
 
-fn wind_row(study: Study, wind: Size, title: Str, columns: [Column]) -> List<Text> {
+fn wind_row(study: Study, wind: Size, title: Str, columns: [Column], unit: Unit) -> List<Text> {
   require wind < study.site.winds.size
   claim result.size == 1 + columns.size
   claim every c, column in columns {
-    result[1 + c] == signed_decimal(total_leverage(study, column.arrangement, wind))
+    result[1 + c] == figure_of(unit, total_leverage(study, column.arrangement, wind))
   }
 
-  loads_row(title, columns, column => "{study.load(column.arrangement, wind)}")
+  loads_row(title, columns, column => unit.figure(study.load(column.arrangement, wind)))
 }
 
 fn loads_row(title: Str, columns: [Column], cell: fn(Column) -> Text) -> List<Text> {
@@ -346,6 +356,7 @@ fn faults_section(
   subject: Str,
   arrangement: Arrangement,
   breaches: [Breach],
+  unit: Unit,
 ) -> Text {
   claim (result == "{subject} breaks no rule.\n")
     == (breaches.is_empty() and is_within_limit(study, arrangement))
@@ -353,7 +364,7 @@ fn faults_section(
   var faults = breaches.map(breach => describe(study.site, breach))
   excess = study.worst_load(arrangement) - study.site.load_limit
   if excess > 0 {
-    faults.push("Its worst load is {excess} N·m over the limit.")
+    faults.push("Its worst load is {unit.excess(excess)} over the limit.")
   }
 
   if faults.is_empty() { return "{subject} breaks no rule.\n" }

@@ -2,9 +2,9 @@ import ./legacy
 import ./samples { serra_json }
 import ./site_file
 
-fn serra_report(answer: Verdict, wanted: Goal = :lightest) -> Text {
+fn serra_report(answer: Verdict, wanted: Goal = :lightest, unit: Unit = :newton_metres) -> Text {
   site = site_file.parse(serra_json)
-  report(legacy.study_site(site), legacy.old_arrangement(site), answer, wanted)
+  report(legacy.study_site(site), legacy.old_arrangement(site), answer, wanted, unit)
 }
 
 test "a search that stopped early isn't reported as the last word" {
@@ -24,6 +24,23 @@ test "nor is a search by cost that stopped early" {
   undecided = serra_report(:maybe_over_budget(7), :within(5))
   expect undecided.starts_with("Undecided.") and not undecided.contains("Proposed")
   expect undecided.lines()[1] == "The cheapest one found would need a budget of 7."
+}
+
+test "an undecided report is in kilonewton metres too" {
+  undecided = serra_report(:undecided(300_001), :lightest, :kilonewton_metres)
+  expect undecided.lines()[..2] == [
+    "Undecided. The search stopped before it found room or ruled it out. Try a greater --effort.",
+    "The lightest one found that keeps the placement rules would need a limit of 300.1 kN·m.",
+  ]
+
+  in_doubt = serra_report(:maybe_over_budget(7000), :within(5000), :kilonewton_metres)
+  expect in_doubt.lines()[..2] == [
+    "Undecided. The search stopped before it found room within the budget or ruled it out. "
+      + "Try a greater --effort.",
+    "The cheapest one found would need a budget of 7000.",
+  ]
+
+  expect [undecided, in_doubt].all(text => text.contains("in kN·m") and not text.contains(" N·m"))
 }
 
 // The stand-in never does either, but the real module might.

@@ -10,6 +10,7 @@ pub table Unit      | symbol: Str | step: Int {
 // marks the decimals in Brazil.
 pub fn Unit.figure(self, load: Int) -> Text {
   require load >= 0
+  claim result == figure_of(self, load)
 
   match self {
     :newton_metres => "{load}"
@@ -18,6 +19,13 @@ pub fn Unit.figure(self, load: Int) -> Text {
       "{tenths / 10}.{tenths % 10}"
     }
   }
+}
+
+pub spec fn figure_of(unit: Unit, load: Int) -> [u8] {
+  if unit is :newton_metres { return signed_decimal(load) }
+
+  tenths = load / 100 + (if load % 100 >= 50 { 1 } else { 0 })
+  signed_decimal(tenths / 10) + "." + signed_decimal(tenths % 10)
 }
 
 pub fn Unit.amount(self, load: Int) -> Text { "{@figure(load)} {@symbol}" }

@@ -31,3 +31,4 @@ expect_text err '--effort must be'
 
 expect_exit 0 "$PROGRAM" --help
 expect_text out usage
+expect_text out --kn
