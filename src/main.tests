@@ -663,3 +663,14 @@ test "the limit that --kn says is needed is enough, though the nearest tenth isn
     expect run.exit_code == 1 and run.stdout.lines()[1].ends_with("need a limit of 182.1 kN·m.")
   })
 }
+
+test "--kn doesn't say that a limit is both too low and enough" with scenarios {
+  with_site(serra_json.replace("290000", "270765"), () => {
+    run = run_command("--kn site.json")
+    expect run.exit_code == 1
+      and run.stdout.lines()[..2] == [
+        "There is no room. No arrangement keeps the placement rules and the limit of 270.7 kN·m.",
+        "The lightest one found that keeps the placement rules would need a limit of 270.8 kN·m.",
+      ]
+  })
+}

@@ -142,15 +142,17 @@ fn headline(study: Study, answer: Verdict, wanted: Goal, unit: Unit) -> Text {
     answer is :no_room(lightest) | :undecided(lightest) and shown == lightest and written_in == unit
   }
 
-  limit = "the limit of {unit.amount(study.site.load_limit)}"
   match answer {
     :fits(offer) => {
       load = unit.amount(study.worst_load(offer.arrangement))
-      "There is room. The proposed arrangement's worst load is {load}, within {limit}.\n"
+      limit = unit.amount(study.site.load_limit)
+      "There is room. The proposed arrangement's worst load is {load}, "
+        + "within the limit of {limit}.\n"
         + quality_line(wanted, offer.is_best)
     }
     :no_room(lightest) => {
-      "There is no room. No arrangement keeps the placement rules and {limit}.\n"
+      limit = unit.unmet_limit(study.site.load_limit, lightest)
+      "There is no room. No arrangement keeps the placement rules and the limit of {limit}.\n"
         + lightest_line(lightest, unit)
         + unmountable_lines(study.site)
     }

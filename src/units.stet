@@ -39,3 +39,10 @@ pub fn Unit.excess(self, excess: Int) -> Text {
 
 // This is rounded up, since any less wouldn't be enough.
 pub fn Unit.needed_limit(self, load: Int) -> Text { @amount(load.round_up(@step)) }
+
+// Writes a limit that nothing keeps. It's rounded like a load, unless that would make it enough for
+// the lightest arrangement that was found.
+pub fn Unit.unmet_limit(self, limit: Int, lightest: Int?) -> Text {
+  load = lightest else return @amount(limit)
+  @amount(min(limit, load.round_up(@step) - @step))
+}
