@@ -10,7 +10,7 @@ import re
 import subprocess
 import sys
 import unicodedata
-from decimal import Decimal
+from decimal import ROUND_DOWN, ROUND_HALF_UP, ROUND_UP, Decimal
 
 sys.dont_write_bytecode = True
 sys.path.append(os.path.join(os.path.dirname(__file__), "..", "legacy"))
@@ -39,6 +39,36 @@ def name_key(name):
 
 def cells(table):
     return [re.split(" {2,}", line) for line in table.splitlines()]
+
+
+def kilo(newton_metres, rounding=ROUND_HALF_UP):
+    return (Decimal(newton_metres) / 1000).quantize(Decimal("0.1"), rounding)
+
+
+def in_kilonewton_metres(report):
+    """Works out from a report what it has to be with --kn."""
+    if needed := re.search(r"need a limit of (\d+) N·m", report):
+        report = report.replace(needed[0], f"need a limit of {kilo(needed[1], ROUND_UP)} kN·m")
+        unmet = re.search(r"and the limit of (\d+) N·m", report)
+        if unmet and 1000 * kilo(unmet[1]) >= int(needed[1]):
+            report = report.replace(unmet[0], f"and the limit of {kilo(unmet[1], ROUND_DOWN)} kN·m")
+    report = re.sub(r"(\d+) N·m over", lambda found: f"{max(kilo(found[1]), kilo(100))} kN·m over", report)
+    report = re.sub(r"(\d+) N·m", lambda found: f"{kilo(found[1])} kN·m", report)
+
+    headline, mounts, loads, *rest = report.split("\n\n")
+    (_, *titles), *rows = cells(loads)
+    rows = [["Load in kN·m", *titles], *([title, *(str(kilo(load)) for load in row)] for title, *row in rows)]
+    first, *widths = [max(map(len, column)) for column in zip(*rows)]
+    loads = "\n".join("  ".join([title.ljust(first), *map(str.rjust, row, widths)]) for title, *row in rows)
+    return "\n\n".join([headline, mounts, loads, *rest])
+
+
+def run_in_both_units(site, *options):
+    """Like `run`, but also checks that --kn changes the figures and nothing else."""
+    code, report = run(site, *options)
+    with_kn = run(site, "--kn", *options)
+    assert with_kn == (code, in_kilonewton_metres(report)), (with_kn, report)
+    return code, report
 
 
 class Mast:

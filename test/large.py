@@ -44,9 +44,9 @@ def make_site(antenna_count, levels):
     }
 
 
-def run(site, *options):
+def run(site, *options, also_kn=False):
     """Returns the exit code and the report, whose tables and broken rules have been checked."""
-    code, report = expected.run(site, *options)
+    code, report = (expected.run_in_both_units if also_kn else expected.run)(site, *options)
     expected.Mast(site).check_report(code, report, has_cost="--cheapest" in options or "--budget" in options)
     return code, report
 
@@ -113,7 +113,7 @@ def check_once_built(site, report, worst):
 
 for antenna_count, levels in [(40, 25), (200, 140)]:
     site = make_site(antenna_count, levels)
-    code, report = run(site)
+    code, report = run(site, also_kn=True)
     assert code == 0, report
     worst = check_offer(site, report)
     check_once_built(site, report, worst)
@@ -127,7 +127,7 @@ code, report = run({**site, "load_limit_nm": worst - 1})
 assert code == 3 and report.startswith("Undecided.") and "Proposed" not in report, report
 
 # Nor can it get as far as that best with a tenth of the effort.
-code, report = run({**site, "load_limit_nm": worst}, "--effort", "1")
+code, report = run({**site, "load_limit_nm": worst}, "--effort", "1", also_kn=True)
 assert code == 3, report.splitlines()[:2]
 
 # At that limit it finds room, but can't settle what that has to cost. The budget it names is enough.

@@ -6,7 +6,7 @@ and are often a last digit away from breaking a rule.
 """
 import random
 
-from expected import Mast, name_key, run
+from expected import Mast, name_key, run, run_in_both_units
 
 
 def make_site(rng):
@@ -90,7 +90,7 @@ def unmountable_lines(mast):
 
 
 def check_no_room(site, reasons):
-    code, report = run(site)
+    code, report = run_in_both_units(site)
     assert code == 1, report
     headline, _ = Mast(site).check_report(code, report)
     refusal = f"There is no room. No arrangement keeps the placement rules and the limit of {site['load_limit_nm']} N·m."
@@ -108,7 +108,7 @@ def check_site(site):
     # The limit that's said to be needed is enough, and one newton metre less isn't.
     needed = best[0]
     at_limit = {**site, "load_limit_nm": needed}
-    code, report = run(at_limit)
+    code, report = run_in_both_units(at_limit)
     assert code == 0, report
     headline, offer = Mast(at_limit).check_report(code, report)
     assert headline[1:] == ["No arrangement is lighter."] and load_and_moves(mast, offer) == best, (report, best)
@@ -128,7 +128,7 @@ def check_costs(site, rng):
     allowed = [(load, cost, moves) for load, moves, cost in scores if load <= mast.limit]
 
     def check_offer(options, quality, best):
-        code, report = run(site, *options)
+        code, report = run_in_both_units(site, *options)
         assert code == 0, report
         headline, offer = mast.check_report(code, report, has_cost=True)
         load, moves = load_and_moves(mast, offer)
@@ -143,7 +143,7 @@ def check_costs(site, rng):
         printed += check_offer(["--budget", str(budget)], f"No arrangement within the budget of {budget} is lighter.", best)
 
     if needed > 0:
-        code, report = run(site, "--budget", str(needed - 1))
+        code, report = run_in_both_units(site, "--budget", str(needed - 1))
         assert code == 5 and mast.check_report(code, report)[0] == [
             f"Over budget. No arrangement within the limit costs {needed - 1} or less.",
             f"The cheapest one found would need a budget of {needed}.",
