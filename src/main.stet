@@ -71,6 +71,16 @@ fn main() -> u8 {
     }
   }
 
+  // The search gets the effort that was asked for. So --kn changes nothing that it's given.
+  claim before verdict.decide_for(_, _, work) {
+    any cli.read<Options>(_) returned asked { work == asked.effort * work_per_effort }
+  }
+
+  // The report is in kilonewton metres just when --kn is given.
+  claim before report.report(_, _, _, _, unit) {
+    any cli.read<Options>(_) returned asked { (unit is :kilonewton_metres) == asked.kn }
+  }
+
   // The report and the exit code give the verdict on that site.
   claim before report.report(study, old_arrangement, answer, wanted, _) {
     verdict.decide_for(study, wanted, _) returned answer
