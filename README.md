@@ -19,6 +19,7 @@ Building needs Python 3.11 or later and a C compiler. Keep main.foreign/ beside 
     tmp/main --effort 60 examples/serra.json
     tmp/main --cheapest examples/ipe.json
     tmp/main --budget 16500 examples/ipe.json
+    tmp/main --kn examples/ipe.json
 
 [examples/serra.txt](examples/serra.txt) is what the first two print. `--effort` is how long to
 search, very roughly in seconds, and is 10 by default. The same site and options always give the same
@@ -33,6 +34,11 @@ up to about three times the `--effort`.
 |-|-|-|
 | `--cheapest` | the cheapest arrangement | the lightest, then the fewest moves |
 | `--budget N` | the lightest that costs N or less (0 to 10¹²) | the cheapest, then the fewest moves |
+
+`--kn` goes with any other option, and gives the report's loads and limits in kN·m, to the nearest
+tenth, with a half going up. The site file and every decision stay in whole newton metres. So that
+rounding doesn't mislead, a limit that would be needed is rounded up, a limit with no room is shown
+below that, and a load that's over the limit is over it by at least 0.1.
 
 | Exit code | Meaning |
 |-|-|
@@ -89,16 +95,21 @@ It's **proved** that:
   every rule, there is room, and the offer is either lighter than today's or has no moves. That
   holds with either option too, and with `--cheapest` the offer costs nothing.
 - **The limit that would be needed is enough.** It's the exact worst load of an arrangement that keeps
-  the placement rules. A lower limit may do too, if the search couldn't try everything.
+  the placement rules, which `--kn` rounds up to the next tenth. A lower limit may do too, if the
+  search couldn't try everything.
+- **`--kn` doesn't change the answer.** The verdict and the offer are worked out from just the site,
+  the goal and the effort. So "There is no room" is about the limit in the file, and not its rounded
+  figure.
 - **"Undecided"** is said only if the search stopped early, with nothing that it could offer.
 - **The moves** name just the antennas whose mounts change, once each, with the right mounts. None of
   them is a fixed antenna.
 - **The report** opens with the right verdict, and exit codes 0, 1 and 5 agree with it. Apart from
   `--help`, a run that prints no report exits with 2 or 4, unless it crashes. Each mount and load in
-  its tables is that of the arrangement named above it, and each line of the moves has the right
-  antenna and mounts. The placement rules that are found broken, today and by the old rule, are
-  exactly those that are broken. It says "No moves are needed" only if no antenna's mount changes,
-  and "breaks no rule" only of an arrangement that breaks none and is within the limit.
+  its tables is that of the arrangement named above it, with the load exact, or rounded as above with
+  `--kn`. Each line of the moves has the right antenna and mounts. The placement rules that are found
+  broken, today and by the old rule, are exactly those that are broken. It says "No moves are needed"
+  only if no antenna's mount changes, and "breaks no rule" only of an arrangement that breaks none
+  and is within the limit.
 
 These are **only tested**:
 - That the search gets to an answer. One that always stopped early would meet the proofs. Tests have
@@ -116,7 +127,7 @@ These are **only tested**:
   name, the headline's figures, each tenant's line of the cost, the antennas that no mount suits, the
   sentence for each broken rule, and how far a load is over the limit. test/whole_report.py works out
   every line by itself for 150 small masts, and test/large.py checks all but the headline for the two
-  large ones.
+  large ones. Both also check that `--kn` changes the figures and their unit, and nothing else.
 
 The program reads only the file that it's given. Python runs in a sandbox, without your files or
 the network.
