@@ -85,49 +85,53 @@ It's **proved** that:
   the load is within the limit in every listed wind. Each offer is also checked again as it's made.
 - **An offer is within the budget,** and "Cost of the moves" is exactly the cost of the listed moves.
 - **"There is no room" is true.** No arrangement at all keeps those rules, at any cost. On such a mast,
-  the verdict is the same with either option as with neither.
+  the verdict is the same with `--cheapest` or `--budget` as with neither. It's true of the limit in
+  the file, and not of the rounded figure that `--kn` prints.
 - **"No arrangement is lighter" is true,** and none that's as light has fewer moves.
 - **"No arrangement within the limit is cheaper" is true,** and so is **"No arrangement within the
   budget of N is lighter".** Their ties are settled as in the table above.
-- **"Over budget" is true,** and the budget that would be needed is the exact cost of an arrangement
-  that keeps the rules and the limit. A lower one may do too, if the search couldn't try everything.
+- **"Over budget" is true.** There is room, and none of it is within the budget.
 - **A mast that's fine today isn't made worse.** If no antenna is new, and today's arrangement keeps
-  every rule, there is room, and the offer is either lighter than today's or has no moves. That
-  holds with either option too, and with `--cheapest` the offer costs nothing.
-- **The limit that would be needed is enough.** It's the exact worst load of an arrangement that keeps
-  the placement rules, which `--kn` rounds up to the next tenth. A lower limit may do too, if the
-  search couldn't try everything.
+  every rule and the limit, there is room, and the offer is either lighter than today's or has no
+  moves. That holds with any option, and with `--cheapest` the offer costs nothing.
+- **The limit or budget that would be needed is enough.** The limit is the worst load of an
+  arrangement that keeps the placement rules, and `--kn` rounds it up. The budget is the cost of one
+  that also keeps the site's limit. Neither is proved to be the least that would do: even after
+  "There is no room", a greater `--effort` may name a lower limit.
 - **`--kn` doesn't change the answer.** The verdict and the offer are worked out from just the site,
-  the goal and the effort. So "There is no room" is about the limit in the file, and not its rounded
-  figure.
-- **"Undecided"** is said only if the search stopped early, with nothing that it could offer.
+  the effort, and `--cheapest` or `--budget`.
+- **"Undecided" is said only if a search stopped early.** Nothing that was found is held back if it
+  could be offered. With `--budget`, that isn't proved of what its search for the least cost finds.
 - **The moves** name just the antennas whose mounts change, once each, with the right mounts. None of
-  them is a fixed antenna.
-- **The report** opens with the right verdict, and exit codes 0, 1 and 5 agree with it. Apart from
-  `--help`, a run that prints no report exits with 2 or 4, unless it crashes. Each mount and load in
-  its tables is that of the arrangement named above it, with the load exact, or rounded as above with
-  `--kn`. Each line of the moves has the right antenna and mounts. The placement rules that are found
-  broken, today and by the old rule, are exactly those that are broken. It says "No moves are needed"
-  only if no antenna's mount changes, and "breaks no rule" only of an arrangement that breaks none
-  and is within the limit.
+  them is a fixed antenna. "No moves are needed" is said only if no antenna's mount changes.
+- **The report opens with the right verdict,** and exit codes 0, 1 and 5 agree with it. Apart from
+  `--help`, a run that prints no report exits with 2 or 4, unless it crashes.
+- **Each mount and load in the tables** is that of the arrangement named above it. A load is exact,
+  or with `--kn` is rounded to the nearest tenth.
+- **The broken placement rules are all found,** for today's arrangement and the old rule's, and no
+  others. Today's leaves out the new antennas. "Breaks no rule" is said only of an arrangement that
+  breaks none and is within the limit.
 
 These are **only tested**:
 - That the search gets to an answer. One that always stopped early would meet the proofs. Tests have
   it settle generated masts of up to ten antennas, and full ones whose antennas are about equally
   long, and place masts of 40 and 200. A nearly full mast of 20 or more, with antennas of many
-  lengths, can stay "Undecided" even at ten times the default effort.
+  lengths, can stay "Undecided" even at ten times the default effort. At the default, so can a
+  half-empty mast of 250, or one of eight identical antennas whose limit is just below the best load
+  found. A greater effort usually helps, but can also miss room that a lesser one finds.
 - That the searches by cost get to an answer. Tests have them settle generated masts of up to ten
   antennas, and masts of 60 where three new ones fit after two moves. With many more moves than that,
   on a mast of 40 or more, they often stop early, and the offer can then be well short of the best.
 - That asking again with the budget that would be needed, at the same effort, gets an offer.
-- That where a new antenna fits with no moves, the offer is at least as light as that.
+- That if one new antenna can be installed with no moves, the offer is no heavier than doing that.
 - Everything in Python: the leverages, and the old rule's arrangement. The tests can't show that the
   stand-in's formula is the owner's.
 - The rest of the printing: laying out and joining the report's parts, writing a mount's or a wind's
-  name, the headline's figures, each tenant's line of the cost, the antennas that no mount suits, the
-  sentence for each broken rule, and how far a load is over the limit. test/whole_report.py works out
-  every line by itself for 150 small masts, and test/large.py checks all but the headline for the two
-  large ones. Both also check that `--kn` changes the figures and their unit, and nothing else.
+  name, the figures in the report's first line, each tenant's line of the cost, the antennas that no
+  mount suits, the sentence for each broken rule, and how far a load is over the limit.
+  test/whole_report.py works out every line by itself for 150 small masts, and test/large.py checks
+  all but the opening lines for the two large ones. Both also check that `--kn` changes the figures
+  and their unit, and nothing else.
 
 The program reads only the file that it's given. Python runs in a sandbox, without your files or
 the network.
