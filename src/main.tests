@@ -674,3 +674,152 @@ test "--kn doesn't say that a limit is both too low and enough" with scenarios {
       ]
   })
 }
+
+// Face N is filled from the top, and each antenna on it could go one mount lower. FM is in the way
+// on face S, and a new antenna needs the top of the mast.
+fn top_filled_json() -> Text {
+  var antennas = ""
+  for height in 22..=60 by 2 {
+    antennas += """
+      \{"name": "A{height}", "tenant": "T", "length_m": 1, "width_m": 0.5, "depth_m": 0.2,
+       "lowest_height_m": {height - 2}, "points": \{"bearing_deg": 0, "within_deg": 30},
+       "move_cost": 1000, "today": \{"face": "N", "height_m": {height}}},
+      """
+  }
+
+  site = `
+    {"load_limit_nm": 1000000, "winds": [{"from_deg": 0, "speed_ms": 35}],
+    "faces": [
+      {"name": "N", "bearing_deg": 0, "mounts_m":
+        [20, 22, 24, 26, 28, 30, 32, 34, 36, 38, 40, 42, 44, 46, 48, 50, 52, 54, 56, 58, 60]},
+      {"name": "S", "bearing_deg": 180, "mounts_m": [20, 58, 60]}],
+    "antennas": [
+      FACE_N
+      {"name": "FM", "tenant": "T", "length_m": 4, "width_m": 0.5, "depth_m": 0.2,
+       "lowest_height_m": 20, "move_cost": 1000, "today": {"face": "S", "height_m": 58}},
+      {"name": "New", "tenant": "T", "length_m": 1, "width_m": 0.5, "depth_m": 0.2,
+       "lowest_height_m": 60}]}
+    `
+  site.replace("FACE_N", antennas)
+}
+
+test "the cheapest way to clear the top of a full face is found" with scenarios {
+  with_site(top_filled_json(), () => {
+    run = run_command("--cheapest site.json")
+    expect run.exit_code == 0 and run.stderr == ""
+    expect run.stdout == """
+      There is room. The proposed arrangement's worst load is 432190 N·m, within the limit of 1000000 N·m.
+      No arrangement within the limit is cheaper.
+
+      Antenna  Tenant  Today   Old rule  Proposed
+      A22      T       N 22 m  N 60 m    N 22 m
+      A24      T       N 24 m  S 60 m    N 24 m
+      A26      T       N 26 m  N 58 m    N 26 m
+      A28      T       N 28 m  S 58 m    N 28 m
+      A30      T       N 30 m  N 56 m    N 30 m
+      A32      T       N 32 m  N 54 m    N 32 m
+      A34      T       N 34 m  N 52 m    N 34 m
+      A36      T       N 36 m  N 50 m    N 36 m
+      A38      T       N 38 m  N 48 m    N 38 m
+      A40      T       N 40 m  N 46 m    N 40 m
+      A42      T       N 42 m  N 44 m    N 42 m
+      A44      T       N 44 m  N 42 m    N 44 m
+      A46      T       N 46 m  N 40 m    N 46 m
+      A48      T       N 48 m  N 38 m    N 48 m
+      A50      T       N 50 m  N 36 m    N 50 m
+      A52      T       N 52 m  N 34 m    N 52 m
+      A54      T       N 54 m  N 32 m    N 54 m
+      A56      T       N 56 m  N 30 m    N 56 m
+      A58      T       N 58 m  N 28 m    N 58 m
+      A60      T       N 60 m  N 26 m    N 60 m
+      FM       T       S 58 m  N 24 m    S 20 m
+      New      T       -       N 22 m    S 60 m
+
+      Load in N·m         Today  Old rule  Proposed
+      From 0° at 35 m/s  473607    454699    432190
+      Worst              473607    454699    432190
+
+      Moves (take down all that move before putting any up):
+        Move FM from S 58 m to S 20 m.
+        Install New at S 60 m.
+
+      Cost of the moves: 1000
+        T: 1000 (outage 0, FM 1000)
+
+      Today's arrangement breaks no rule.
+
+      The old rule's arrangement, which is only for comparison, breaks these rules:
+        A24 points the wrong way.
+        A28 points the wrong way.
+        A46 is below its lowest useful height.
+        A48 is below its lowest useful height.
+        A50 is below its lowest useful height.
+        A52 is below its lowest useful height.
+        A54 is below its lowest useful height.
+        A56 is below its lowest useful height.
+        A58 is below its lowest useful height.
+        A60 is below its lowest useful height.
+        A60 and FM overlap on their face.
+        New is below its lowest useful height.
+        FM and New overlap on their face.
+
+      """
+  })
+}
+
+test "a budget that can't clear the top of a full face is told what it would need" with scenarios {
+  with_site(top_filled_json(), () => {
+    run = run_command("--budget 999 site.json")
+    expect run.exit_code == 5 and run.stderr == ""
+    expect run.stdout == """
+      Over budget. No arrangement within the limit costs 999 or less.
+      The cheapest one found would need a budget of 1000.
+
+      Antenna  Tenant  Today   Old rule
+      A22      T       N 22 m  N 60 m
+      A24      T       N 24 m  S 60 m
+      A26      T       N 26 m  N 58 m
+      A28      T       N 28 m  S 58 m
+      A30      T       N 30 m  N 56 m
+      A32      T       N 32 m  N 54 m
+      A34      T       N 34 m  N 52 m
+      A36      T       N 36 m  N 50 m
+      A38      T       N 38 m  N 48 m
+      A40      T       N 40 m  N 46 m
+      A42      T       N 42 m  N 44 m
+      A44      T       N 44 m  N 42 m
+      A46      T       N 46 m  N 40 m
+      A48      T       N 48 m  N 38 m
+      A50      T       N 50 m  N 36 m
+      A52      T       N 52 m  N 34 m
+      A54      T       N 54 m  N 32 m
+      A56      T       N 56 m  N 30 m
+      A58      T       N 58 m  N 28 m
+      A60      T       N 60 m  N 26 m
+      FM       T       S 58 m  N 24 m
+      New      T       -       N 22 m
+
+      Load in N·m         Today  Old rule
+      From 0° at 35 m/s  473607    454699
+      Worst              473607    454699
+
+      Today's arrangement breaks no rule.
+
+      The old rule's arrangement, which is only for comparison, breaks these rules:
+        A24 points the wrong way.
+        A28 points the wrong way.
+        A46 is below its lowest useful height.
+        A48 is below its lowest useful height.
+        A50 is below its lowest useful height.
+        A52 is below its lowest useful height.
+        A54 is below its lowest useful height.
+        A56 is below its lowest useful height.
+        A58 is below its lowest useful height.
+        A60 is below its lowest useful height.
+        A60 and FM overlap on their face.
+        New is below its lowest useful height.
+        FM and New overlap on their face.
+
+      """
+  })
+}
