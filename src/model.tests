@@ -120,6 +120,76 @@ pub fn full_study(seed: u64, extra_antennas: Int) -> Study {
     else panic("the table is complete")
 }
 
+fn plain_antenna(index: Size, lowest_height: Int, standing: Standing) -> Antenna {
+  Antenna {
+    name: "a{index}",
+    tenant: "t",
+    dimensions: Dimensions { length: 1, width: 1, depth: 1 },
+    lowest_height: metres(lowest_height),
+    pointing: none,
+    standing,
+  }
+}
+
+// The last antenna is new, and needs the top of the mast. So either the long one before it comes
+// down the south face, or all the others go one mount down the north face. There's room either way,
+// and the costs, the loads and the limit are of any size that's allowed.
+pub fn top_filled_study(seed: u64) -> Study {
+  var rng = random.new(seed), mounts = List<Mount>(), antennas = List<Antenna>()
+  top = 100
+  bottom = top - rng.between(1, 80)
+  for height in bottom..=top {
+    if height > bottom {
+      antenna = plain_antenna(antennas.size, height - 1, :movable(mounts.size))
+      antennas.push(Antenna { ..antenna, pointing: Pointing { bearing: 0, tolerance: 30 } })
+    }
+
+    mounts.push(Mount { face: "N", bearing: 0, height: metres(height) })
+  }
+
+  antennas.push(Antenna {
+    ..plain_antenna(antennas.size, 0, :movable(mounts.size)),
+    dimensions: Dimensions { length: 4, width: 1, depth: 1 },
+    pointing: Pointing { bearing: 180, tolerance: 30 },
+  })
+
+  for height in [top - 1, top, 0] {
+    mounts.push(Mount { face: "S", bearing: 180, height: metres(height) })
+  }
+
+  dearest = Int(10).pow(rng.between(0, 9))
+  cheapest = if rng.chance(0.5) { dearest } else { rng.between(0, dearest) }
+  for edit antenna in antennas { antenna.move_cost = rng.between(cheapest, dearest) }
+  antennas.push(plain_antenna(antennas.size, top, :new))
+
+  greatest_limit = 1_000_000_000_000
+  heaviest = min(Int(10).pow(rng.between(0, 11)), greatest_limit / antennas.size)
+  leverages: List<List<List<Leverage>>> =
+    antennas.map(_ => mounts.map(_ => [Leverage(rng.between(0, heaviest))]))
+  load_limit = if rng.chance(0.5) { heaviest * antennas.size } else { greatest_limit }
+  winds: List<Wind> = [Wind { from: 0, speed: 1 }]
+  Study.of(Site { load_limit, winds, mounts, antennas, separations: [] }, leverages)
+    else panic("the table is complete")
+}
+
+// Every leverage is about as great as it may be, and is 1 less for each mount further down. The
+// lowest mount is free, and only the two highest antennas may move.
+pub fn heaviest_study(antenna_count: Size) -> Study {
+  mounts = List.filled_by(antenna_count + 1, mount => {
+    Mount { face: "N", bearing: 0, height: metres(1000 - mount) }
+  })
+
+  antennas = List.filled_by(antenna_count, index => {
+    plain_antenna(index, 0, if index < 2 { :movable(index) } else { :fixed(index) })
+  })
+
+  leverages: List<List<List<Leverage>>> =
+    antennas.map(_ => List.filled_by(mounts.size, mount => [Leverage(100_000_000_000 - mount)]))
+  winds: List<Wind> = [Wind { from: 0, speed: 1 }]
+  Study.of(Site { load_limit: 0, winds, mounts, antennas, separations: [] }, leverages)
+    else panic("the table is complete")
+}
+
 fn may_add(site: Site, earlier: [Size], mount: Size) -> Bool {
   index = earlier.size
   antenna = site.antennas[index]

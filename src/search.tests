@@ -92,3 +92,12 @@ test "a medium mast's least cost is settled, and buys just the load that it was 
     expect (best is some(found) and study.worst_load(found) <= load_limit) == (budget == cost)
   }
 }
+
+test "one move is put to the best use, however many antennas have the greatest leverage" {
+  antenna_count = each(2, 30, 1000)
+  study = model.heaviest_study(antenna_count)
+  findings = lightest_within(Problem(study), 1, none, ample_work)
+  var expected = study.site.today()
+  expected[0] = antenna_count
+  expect findings.is_complete and findings.best == expected
+}

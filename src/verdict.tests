@@ -193,3 +193,22 @@ test "an ample budget is settled on a medium mast, at the load that no budget gi
     and study.worst_load(offer.arrangement) == study.worst_load(lightest.arrangement)
     and model.cost(study.site, offer.arrangement) <= model.cost(study.site, lightest.arrangement)
 }
+
+test "the top of a full face is cleared the cheaper way, whatever the costs and the limit" (
+  seed: u64,
+) {
+  study = model.top_filled_study(seed)
+  on_mast = study.site.antennas.filter(antenna => antenna.standing is not :new)
+  move_costs = on_mast.map(antenna => Int(antenna.move_cost))
+  south = move_costs[move_costs.size - 1]
+  least = min(south, move_costs.sum() - south)
+  for wanted in [Goal.cheapest, Goal.within(least)] {
+    expect decide_for(study, wanted, 1_000_000_000) is :fits(offer)
+      and offer.is_best
+      and model.cost(study.site, offer.arrangement) == least
+  }
+
+  if least > 0 {
+    expect decide_for(study, :within(least - 1), 1_000_000_000) == :over_budget(least)
+  }
+}
