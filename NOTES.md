@@ -30,6 +30,7 @@ wouldn't fit.
 13. The verdict, the exit code, the proposed arrangement, its moves and its cost are the same with
     `--kn` as without it.
 14. Without `--kn`, every load and limit is printed exactly, in whole newton metres.
+15. Every site that's accepted gets a report, whatever its costs and limit.
 
 ## Other rules
 - A separation is the difference in height between two mounts, whatever their faces. It's from centre

@@ -57,9 +57,12 @@ pub fn cheapest(rows: [List<Cell>], column_count: Size) -> Assignment? {
     if not matching.add_row(rows, row) { return none }
   }
 
+  // A price can be as great as the whole cost, so either sum alone may not fit in an Int.
+  cost =
+    matching.row_prices.sum(price => i128(price)) + matching.column_prices.sum(price => i128(price))
   found = Assignment {
     columns: matching.columns.map(column => column else panic("every row was added")),
-    cost: matching.row_prices.sum() + matching.column_prices.sum(),
+    cost: Int(cost),
     row_prices: matching.row_prices,
     column_prices: matching.column_prices,
   }

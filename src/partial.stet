@@ -179,14 +179,14 @@ fn average(scores: [Int], weights: [Int]) -> Int {
   proved require are_weights(weights) and every score in scores { score >= 0 }
   claim result * weights.sum() <= weighted(scores, weights)
 
-  var total = 0
+  var total: i128 = 0  // The average fits in an Int, but the sum may not.
   for wind, score in scores {
     invariant total >= 0 and total == weighted(scores[..wind], weights)
 
-    total += score * weights[wind]
+    total += i128(score) * weights[wind]
   }
 
-  total / weights.sum()
+  Int(total / weights.sum())
 }
 
 fn Partial.set_weights(edit self, problem: Problem, take weights: List<Int>) {
