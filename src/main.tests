@@ -823,3 +823,41 @@ test "a budget that can't clear the top of a full face is told what it would nee
       """
   })
 }
+
+// Returns a site with these faces, and a new antenna of each name.
+fn faces_json(faces: Str, names: [Str]) -> Text {
+  antenna = `
+    {"name": "NAME", "tenant": "T", "length_m": 2, "width_m": 0.5, "depth_m": 0.2,
+     "lowest_height_m": 0}
+    `
+  antennas = names.map(name => antenna.replace("NAME", name)).join(", ")
+  `{"load_limit_nm": 1000000, "winds": [{"from_deg": 0, "speed_ms": 35}], `
+    + "\"faces\": [{faces}], \"antennas\": [{antennas}]}"
+}
+
+test "two faces with one bearing exit with 2" with scenarios {
+  faces = `
+    {"name": "N", "bearing_deg": 0, "mounts_m": [30]},
+    {"name": "Norte", "bearing_deg": 0, "mounts_m": [30]}
+    `
+  with_site(faces_json(faces, ["A", "B"]), () => {
+    expect run_command(each("site.json", "--budget 0 --kn site.json")) == CommandResult {
+      exit_code: 2,
+      stderr: "mast: site.json: faces N and Norte have the same bearing\n",
+    }
+  })
+}
+
+test "two faces with one bearing exit with 2, even if their heights differ" with scenarios {
+  faces = `
+    {"name": "N", "bearing_deg": 0, "mounts_m": [30]},
+    {"name": "SE", "bearing_deg": 120, "mounts_m": [30]},
+    {"name": "Sudeste", "bearing_deg": 120.0, "mounts_m": [31]}
+    `
+  with_site(faces_json(faces, ["A", "B", "C"]), () => {
+    expect run_command("--cheapest site.json") == CommandResult {
+      exit_code: 2,
+      stderr: "mast: site.json: faces SE and Sudeste have the same bearing\n",
+    }
+  })
+}
