@@ -8,6 +8,7 @@ import tasks
 import ./goal { Goal }
 import ./legacy
 import ./report
+import ./rules
 import ./site { Budget }
 import ./site_file
 import ./units { Unit }
@@ -85,6 +86,11 @@ fn main() -> u8 {
   claim before report.report(study, old_arrangement, answer, wanted, _) {
     verdict.decide_for(study, wanted, _) returned answer
       and legacy.old_arrangement(study.site) returned old_arrangement
+  }
+
+  // No two antennas are offered the same place, whatever the faces are called.
+  claim before report.report(study, _, answer, _, _) {
+    if answer is :fits(offer) { rules.has_own_places(study.site, offer.arrangement) }
   }
 
   claim before io.write_stdout(text) {

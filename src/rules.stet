@@ -186,6 +186,26 @@ pub spec fn are_apart(site: Site, a: Size, mount_a: Size, b: Size, mount_b: Size
     }
 }
 
+// Two antennas that point the same way are at different heights, and don't overlap. This goes by
+// where the mounts are, and not by their faces' names.
+pub spec fn has_own_places(site: Site, arrangement: [Size?]) -> Bool {
+  every a in 0..arrangement.size {
+    every b in 0..a {
+      if arrangement[a] is some(mount_a) and arrangement[b] is some(mount_b) {
+        site.mounts.get(mount_a) is some(here)
+          and site.mounts.get(mount_b) is some(there)
+          and site.antennas.get(a) is some(first)
+          and site.antennas.get(b) is some(second)
+          and if here.bearing == there.bearing {
+            here.height != there.height
+              and 2 * (here.height.units - there.height.units).abs()
+                >= first.dimensions.length.units + second.dimensions.length.units
+          }
+      }
+    }
+  }
+}
+
 pub spec fn is_spacing(site: Site, a: Size, b: Size, needed: Spacing) -> Bool {
   first = site.antennas.get(a) else return false
   second = site.antennas.get(b) else return false
