@@ -12,7 +12,8 @@ mast's load to be the sum of its antennas' loads, so a module in which antennas 
 wouldn't fit.
 
 ## Rules that must always hold
-1. No two antennas are offered the same mount, and no antenna is left out.
+1. No two antennas are offered the same mount, or the same bearing and height, and no antenna is left
+   out.
 2. No two antennas are offered closer together than their required separation.
 3. An antenna that's marked fixed stays put.
 4. No antenna is offered a mount below its lowest useful height, or one that points the wrong way.

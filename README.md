@@ -58,7 +58,7 @@ field that isn't listed here is refused.
 |-|-|
 | `load_limit_nm` | The most leverage that the antennas may put on the base, in whole newton metres (up to 10¹²). |
 | `winds` | At least one, each with `from_deg` and `speed_ms` (to a hundredth, up to 150). |
-| `faces` | Each has a `name`, the `bearing_deg` that its antennas point to, and `mounts_m`, the heights of its mounts (up to 1000). |
+| `faces` | Each has a `name`, the `bearing_deg` that its antennas point to, and `mounts_m`, the heights of its mounts (up to 1000). No two faces may have the same bearing, whatever their mounts. |
 | `antennas` | Each has a `name`, a `tenant`, a `lowest_height_m`, and its upright `length_m`, `width_m` and `depth_m` (up to 30). |
 | … `points` | Optional. Its face has to be `within_deg` of this `bearing_deg`. |
 | … `today` | The `face` and `height_m` of its mount. Leave it out for a new antenna. |
@@ -78,11 +78,12 @@ of which is taken to six decimals and then rounded up to a whole newton metre.
 It's **proved** that:
 - **The site is the one in the file.** No mount, wind, separation, pointing, `fixed`, cost or other
   number is lost or changed in reading, and a listed tenant has just its own antennas. A file that
-  fits the format is refused only if it has no wind, repeats a name or a mount, names one that isn't
-  there, gives a new antenna a `move_cost`, or contradicts itself.
+  fits the format is refused only if it has no wind, repeats a name, a mount or a face's bearing,
+  names one that isn't there, gives a new antenna a `move_cost`, or contradicts itself.
 - **An offer keeps every rule.** Each antenna has a mount of its own, that's high enough and points the
   right way. Fixed antennas stay put, every separation is kept, no antennas overlap on a face, and
   the load is within the limit in every listed wind. Each offer is also checked again as it's made.
+- **No two antennas are offered the same bearing and height,** and none on one bearing overlap.
 - **An offer is within the budget,** and "Cost of the moves" is exactly the cost of the listed moves.
 - **"There is no room" is true.** No arrangement at all keeps those rules, at any cost. On such a mast,
   the verdict is the same with `--cheapest` or `--budget` as with neither. It's true of the limit in

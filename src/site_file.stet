@@ -45,6 +45,13 @@ pub data InvalidSite { message: Text }
 pub fn parse(source: [u8]) -> Site {
   claim if succeeds { is_site_in(source, result) }
 
+  // Mounts that point the same way are on the same face.
+  claim if succeeds {
+    every here in result.mounts {
+      every there in result.mounts { here.bearing != there.bearing or here.face == there.face }
+    }
+  }
+
   // A file isn't refused unless something is wrong with it.
   claim every entry: SiteEntry {
     if says(source, entry) and is_consistent(entry) { succeeds }
@@ -66,6 +73,9 @@ fn read_site(entry: SiteEntry) -> Site {
   var separations = List<Separation>()
   for separation in entry.separations { separations.push(read_separation(separation, antennas)) }
   outages = read_outages(entry.tenants, entry.antennas)
+
+  // This comes last, so that a site with any other fault is told of that one.
+  check_bearings(entry.faces)
 
   Site { load_limit: entry.load_limit_nm, winds, mounts, antennas, separations, outages }
 }
@@ -91,6 +101,17 @@ fn read_mounts(faces: [FaceEntry]) -> List<Mount> {
   }
 
   mounts
+}
+
+// The rules tell faces apart by name, so two names for one face would give its mounts out twice.
+fn check_bearings(faces: [FaceEntry]) {
+  claim succeeds == faces.all_distinct(face => face.bearing_deg)
+
+  for index, face in faces {
+    if faces[..index].first_where(other => other.bearing_deg == face.bearing_deg) is some(earlier) {
+      fail InvalidSite { message: "faces {earlier.name} and {face.name} have the same bearing" }
+    }
+  }
 }
 
 fn read_antennas(entries: [AntennaEntry], mounts: [Mount]) -> List<Antenna> {
@@ -292,6 +313,7 @@ spec fn owns(tenant: TenantEntry, antenna: AntennaEntry) -> Bool {
 spec fn is_consistent(entry: SiteEntry) -> Bool {
   not entry.winds.is_empty()
     and are_distinct_faces(entry.faces)
+    and entry.faces.all_distinct(face => face.bearing_deg)
     and are_consistent_antennas(entry.antennas, listed_mounts(entry.faces))
     and are_consistent_tenants(entry.tenants, entry.antennas)
     and every separation in entry.separations {

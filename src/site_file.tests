@@ -50,6 +50,23 @@ test "a name that's repeated in another spelling is refused" {
   expect parse(accented.replace(`"Pager"`, `"Radio"`)).antennas.size == 6
 }
 
+test "a bearing belongs to one face, even one with no mounts, and a tenth of a degree is another" {
+  with_face = `"faces": [{"name": "Sudeste", "bearing_deg": BEARING, "mounts_m": []},`
+  expect refusal(`"faces": [`, with_face.replace("BEARING", each("120", "120.0")))
+    == "faces Sudeste and SE have the same bearing"
+  expect refusal(`"faces": [`, with_face.replace("BEARING", each("119.9", "120.1", "359.9")))
+    == "accepted"
+}
+
+test "a repeated bearing doesn't hide another fault" {
+  repeated = serra_json.replace(`"SE", "bearing_deg": 120`, `"SE", "bearing_deg": 0`)
+  expect refusal("Pager", "Pager", repeated) == "faces N and SE have the same bearing"
+  expect refusal(`"name": "SW"`, `"name": "N"`, repeated) == "two faces are named N"
+  expect refusal(`["TV", "FM"]`, `["TV", "TV"]`, repeated) == "TV can't be separated from itself"
+  expect refusal(`"faces"`, `"tenants": [{"name": "X", "outage_cost": 0}], "faces"`, repeated)
+    == "tenant X has no antenna"
+}
+
 test "a site with no wind is refused, since any load would pass" {
   expect parse(`{"load_limit_nm": 1, "winds": [], "faces": [], "antennas": []}`) fails InvalidSite {
     message: "list at least one wind",
