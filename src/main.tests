@@ -3,7 +3,7 @@ import glue
 import sim
 import server/scenarios { CommandResult, run_command }
 import ./legacy { Legacy }
-import ./samples { ipe_json, serra_json }
+import ./samples { crowded_json, ipe_json, serra_json }
 import ./site { Site }
 
 // Runs a test's commands on a machine that has this text in site.json.
@@ -859,5 +859,70 @@ test "two faces with one bearing exit with 2, even if their heights differ" with
       exit_code: 2,
       stderr: "mast: site.json: faces SE and Sudeste have the same bearing\n",
     }
+  })
+}
+
+test "a misspelled tenant exits with 2, whatever the options" with scenarios {
+  tenant = each("Radio Ipe", "Rádio\u{a0}Ipê")
+  with_site(ipe_json.replace("236000", "270000").replace("RÁDIO IPÊ", tenant), () => {
+    expect run_command(each("--budget 2000 site.json", "site.json")) == CommandResult {
+      exit_code: 2,
+      stderr: "mast: site.json: Link could move, but its tenant {tenant} isn't listed\n",
+    }
+  })
+}
+
+// T5's antennas come first, but are fixed.
+test "the first antenna that could move with an unlisted tenant is named" with scenarios {
+  tenants = ["T0", "T2", "T3", "T4", "T6"].map(name => {
+    `{"name": "NAME", "outage_cost": 0}`.replace("NAME", name)
+  })
+
+  with_site(
+    crowded_json.replace(`"faces"`, "\"tenants\": [{tenants.join(", ")}], \"faces\""),
+    () => {
+      expect run_command("--effort 1 site.json") == CommandResult {
+        exit_code: 2,
+        stderr: "mast: site.json: a17 could move, but its tenant T7 isn't listed\n",
+      }
+    },
+  )
+}
+
+test "a tenant whose antennas are fixed or new needn't be listed" with scenarios {
+  site = ipe_json
+    .replace("236000", "270000")
+    .replace(`"move_cost": 2000`, `"move_cost": 2000, "fixed": true`)
+  (before_tenants, _) = site.cut_text(`"tenants"`)
+  with_site(before_tenants + `"tenants": [{"name": "Rádio Ipê", "outage_cost": 5000}]}`, () => {
+    run = run_command("--cheapest site.json")
+    expect run.exit_code == 0 and run.stderr == ""
+    expect run.stdout == """
+      There is room. The proposed arrangement's worst load is 249783 N·m, within the limit of 270000 N·m.
+      No arrangement within the limit is cheaper.
+
+      Antenna     Tenant       Today   Old rule  Proposed
+      TV (fixed)  TV Serra     N 60 m  N 60 m    N 60 m
+      FM          Rádio Ipê    N 48 m  N 54 m    N 48 m
+      Link        RÁDIO IPÊ    N 36 m  N 48 m    N 18 m
+      Cell        Sabiá Móvel  -       N 42 m    N 24 m
+
+      Load in N·m         Today  Old rule  Proposed
+      From 0° at 40 m/s  251194    308348    249783
+      Worst              251194    308348    249783
+
+      Moves (take down all that move before putting any up):
+        Move Link from N 36 m to N 18 m.
+        Install Cell at N 24 m.
+
+      Cost of the moves: 6500
+        RÁDIO IPÊ: 6500 (outage 5000, Link 1500)
+
+      Today's arrangement breaks no rule.
+
+      The old rule's arrangement, which is only for comparison, breaks these rules:
+        Its worst load is 38348 N·m over the limit.
+
+      """
   })
 }
