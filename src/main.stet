@@ -5,6 +5,7 @@ import cli
 import io
 import system
 import tasks
+import ./costs
 import ./goal { Goal }
 import ./legacy
 import ./report
@@ -91,6 +92,17 @@ fn main() -> u8 {
   // No two antennas are offered the same place, whatever the faces are called.
   claim before report.report(study, _, answer, _, _) {
     if answer is :fits(offer) { rules.has_own_places(study.site, offer.arrangement) }
+  }
+
+  // Once any tenant is listed, nobody is taken off the air without a listed outage to pay for it.
+  claim before report.report(study, _, answer, _, _) {
+    if answer is :fits(offer) and not study.site.outages.is_empty() {
+      every antenna in 0..study.site.antennas.size {
+        if costs.is_move(study.site, offer.arrangement, antenna) {
+          any outage in study.site.outages { outage.antennas.has(antenna) }
+        }
+      }
+    }
   }
 
   claim before io.write_stdout(text) {

@@ -1,5 +1,5 @@
 // Sites for the other modules' tests.
 
 pub const serra_json: Str = embed "../examples/serra.json"
-pub const ipe_json: Str = embed "../examples/ipe.json"  // This one has costs.
+pub const ipe_json: Str = embed "../examples/ipe.json"      // This one has costs.
 pub const crowded_json: Str = embed "../test/crowded.json"  // It has room, but only just.
