@@ -32,6 +32,7 @@ wouldn't fit.
     `--kn` as without it.
 14. Without `--kn`, every load and limit is printed exactly, in whole newton metres.
 15. Every site that's accepted gets a report, whatever its costs and limit.
+16. If any tenant is listed, no antenna is moved without its tenant's listed outage being counted.
 
 ## Other rules
 - A separation is the difference in height between two mounts, whatever their faces. It's from centre
@@ -58,6 +59,9 @@ wouldn't fit.
   three ways are one tenant.
 - A site is refused, whatever the options, if it gives a new antenna a `move_cost` (even 0), lists a
   tenant twice, or lists one with no antenna. A fixed antenna may have a `move_cost`.
+- A site with several faults is told of one. A repeated bearing comes after all the others, except
+  an unlisted tenant, which comes last. For that, the message names the first such antenna in the file.
+- A no-break space inside a tenant's name makes it another name.
 - With no option the lightest arrangement wins, then the fewest moves, whatever the costs. With
   `--cheapest` it's the cheapest, the lightest, then the fewest moves. With `--budget` it's the
   lightest within the budget, the cheapest, then the fewest moves. A budget may be met exactly.

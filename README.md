@@ -64,7 +64,7 @@ field that isn't listed here is refused.
 | … `today` | The `face` and `height_m` of its mount. Leave it out for a new antenna. |
 | … `fixed` | Optional. `true` keeps it where it is today. |
 | … `move_cost` | Optional, and only with `today`. What it costs to move it, which is 1 by default. |
-| `tenants` | Optional. Each has a `name` and an `outage_cost`, which is paid once if any of its antennas move. An unlisted tenant's is 0. |
+| `tenants` | Optional. Each has a `name` and an `outage_cost`, which is paid once if any of its antennas move. If any tenant is listed, so must be the tenant of every antenna that could move, meaning one that has a `today` and isn't `fixed`. An `outage_cost` of 0 will do. With no list, or an empty one, every outage is free. |
 | `separations` | Optional. Each is `between` two antennas, whose heights have to differ by `distance_m` or more, on any faces. |
 
 An antenna is centred on its mount, and two on the same face may not overlap. Costs are whole numbers
@@ -79,12 +79,14 @@ It's **proved** that:
 - **The site is the one in the file.** No mount, wind, separation, pointing, `fixed`, cost or other
   number is lost or changed in reading, and a listed tenant has just its own antennas. A file that
   fits the format is refused only if it has no wind, repeats a name, a mount or a face's bearing,
-  names one that isn't there, gives a new antenna a `move_cost`, or contradicts itself.
+  names one that isn't there, gives a new antenna a `move_cost`, lists some tenants but not that of
+  an antenna that could move, or contradicts itself.
 - **An offer keeps every rule.** Each antenna has a mount of its own, that's high enough and points the
   right way. Fixed antennas stay put, every separation is kept, no antennas overlap on a face, and
   the load is within the limit in every listed wind. Each offer is also checked again as it's made.
 - **No two antennas are offered the same bearing and height,** and none on one bearing overlap.
 - **An offer is within the budget,** and "Cost of the moves" is exactly the cost of the listed moves.
+  If any tenant is listed, that includes a listed outage for every antenna that moves.
 - **"There is no room" is true.** No arrangement at all keeps those rules, at any cost. On such a mast,
   the verdict is the same with `--cheapest` or `--budget` as with neither. It's true of the limit in
   the file, and not of the rounded figure that `--kn` prints.

@@ -396,10 +396,15 @@ test "a budget that's out of range, or given with --cheapest, exits with 2" with
   })
 }
 
+// Returns that example with another list of tenants.
+fn ipe_with_tenants(tenants: Str) -> Text {
+  (start, _) = ipe_json.cut_text(`"tenants"`)
+  "{start}\"tenants\": [{tenants}]}"
+}
+
 test "an unlisted tenant has one line however it's spelled, even if its moves are free"
     with scenarios {
-  site = ipe_json
-    .replace(`{"name": "Rádio Ipê", "outage_cost": 5000},`, "")
+  site = ipe_with_tenants("")
     .replace("RÁDIO IPÊ", ` Ra\u0301dio Ipê `)
     .replace(`"move_cost": 3000`, `"move_cost": 0`)
     .replace(`"move_cost": 1500`, `"move_cost": 0`)
@@ -890,11 +895,10 @@ test "the first antenna that could move with an unlisted tenant is named" with s
 }
 
 test "a tenant whose antennas are fixed or new needn't be listed" with scenarios {
-  site = ipe_json
+  site = ipe_with_tenants(`{"name": "Rádio Ipê", "outage_cost": 5000}`)
     .replace("236000", "270000")
     .replace(`"move_cost": 2000`, `"move_cost": 2000, "fixed": true`)
-  (before_tenants, _) = site.cut_text(`"tenants"`)
-  with_site(before_tenants + `"tenants": [{"name": "Rádio Ipê", "outage_cost": 5000}]}`, () => {
+  with_site(site, () => {
     run = run_command("--cheapest site.json")
     expect run.exit_code == 0 and run.stderr == ""
     expect run.stdout == """

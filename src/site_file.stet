@@ -52,6 +52,15 @@ pub fn parse(source: [u8]) -> Site {
     }
   }
 
+  // If any tenant is listed, every antenna that could move has an outage.
+  claim if succeeds and not result.outages.is_empty() {
+    every index, antenna in result.antennas {
+      if antenna.standing is :movable(_) {
+        any outage in result.outages { outage.antennas.has(index) }
+      }
+    }
+  }
+
   // A file isn't refused unless something is wrong with it.
   claim every entry: SiteEntry {
     if says(source, entry) and is_consistent(entry) { succeeds }
@@ -74,8 +83,9 @@ fn read_site(entry: SiteEntry) -> Site {
   for separation in entry.separations { separations.push(read_separation(separation, antennas)) }
   outages = read_outages(entry.tenants, entry.antennas)
 
-  // This comes last, so that a site with any other fault is told of that one.
+  // These come last, so that a site with any other fault is told of that one.
   check_bearings(entry.faces)
+  check_tenants_are_listed(entry.tenants, entry.antennas)
 
   Site { load_limit: entry.load_limit_nm, winds, mounts, antennas, separations, outages }
 }
@@ -211,6 +221,21 @@ fn read_outages(tenants: [TenantEntry], antennas: [AntennaEntry]) -> List<Outage
   outages
 }
 
+// A tenant that's missing from a list may be misspelled, and its outage would then be free.
+fn check_tenants_are_listed(tenants: [TenantEntry], antennas: [AntennaEntry]) {
+  claim succeeds == are_all_or_none_listed(tenants, antennas)
+
+  if tenants.is_empty() { return }
+  for antenna in antennas {
+    if antenna.today is none or antenna.fixed { continue }
+    if not tenants.any(tenant => name_key(tenant.name) == name_key(antenna.tenant)) {
+      fail InvalidSite {
+        message: "{antenna.name} could move, but its tenant {antenna.tenant} isn't listed",
+      }
+    }
+  }
+}
+
 // The rest says what a file means, for the claims. It's kept apart from the code on purpose.
 
 // The site has all that the file says, and nothing else.
@@ -316,6 +341,7 @@ spec fn is_consistent(entry: SiteEntry) -> Bool {
     and entry.faces.all_distinct(face => face.bearing_deg)
     and are_consistent_antennas(entry.antennas, listed_mounts(entry.faces))
     and are_consistent_tenants(entry.tenants, entry.antennas)
+    and are_all_or_none_listed(entry.tenants, entry.antennas)
     and every separation in entry.separations {
       (first, second) = separation.between
       first != second
@@ -343,5 +369,14 @@ spec fn are_consistent_antennas(entries: [AntennaEntry], mounts: [Mount]) -> Boo
 spec fn are_consistent_tenants(tenants: [TenantEntry], antennas: [AntennaEntry]) -> Bool {
   tenants.all_distinct(tenant => name_key(tenant.name)) and every tenant in tenants {
     any antenna in antennas { owns(tenant, antenna) }
+  }
+}
+
+// Either no tenant is listed, or that of every antenna that could move is.
+spec fn are_all_or_none_listed(tenants: [TenantEntry], antennas: [AntennaEntry]) -> Bool {
+  tenants.is_empty() or every antenna in antennas {
+    if antenna.today is not none and not antenna.fixed {
+      any tenant in tenants { owns(tenant, antenna) }
+    }
   }
 }

@@ -95,8 +95,21 @@ test "costs reach the site, and a tenant has its antennas however they spell its
     Outage { antennas: [0], cost: 8000 },
     Outage { antennas: [3], cost: 700 },
   ]
+}
 
-  expect parse(ipe_json.replace("RÁDIO IPÊ", "Radio Ipe")).outages[0].antennas == [1]
+test "a list of tenants has to have the tenant of each antenna that could move" {
+  expect refusal("RÁDIO IPÊ", "Radio Ipe", ipe_json)
+    == "Link could move, but its tenant Radio Ipe isn't listed"
+
+  misspelled = ipe_json.replace("RÁDIO IPÊ", "Radio Ipe")
+  listed =
+    misspelled.replace(`"tenants": [`, `"tenants": [{"name": "radio ipe", "outage_cost": 0},`)
+  expect parse(listed).outages[..2].map(outage => outage.antennas) == [[2], [1]]
+  expect refusal(`"faces"`, `"tenants": [], "faces"`) == "accepted"
+
+  // It doesn't hide another fault.
+  expect refusal(`"name": "TV Serra"`, `"name": "TV Sierra"`, misspelled)
+    == "tenant TV Sierra has no antenna"
 }
 
 test "a move costs 1 and an outage nothing, unless the file says otherwise" {

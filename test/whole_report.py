@@ -64,7 +64,13 @@ def with_costs(site, rng):
             antenna["move_cost"] = rng.randint(0, most)
     present = {name_key(antenna["tenant"]) for antenna in antennas}
     listed = {name_key(name): name for name in rng.sample(spellings, 3) if name_key(name) in present}
-    return {**site, "antennas": antennas, "tenants": [{"name": name, "outage_cost": rng.randint(0, most)} for name in listed.values()]}
+    tenants = [{"name": name, "outage_cost": rng.randint(0, most)} for name in listed.values()]
+
+    # A list has to have the tenant of every antenna that could move.
+    movers = {name_key(antenna["tenant"]) for antenna in antennas if "today" in antenna and not antenna.get("fixed")}
+    if listed:
+        tenants += [{"name": name, "outage_cost": 0} for name in sorted(movers - listed.keys())]
+    return {**site, "antennas": antennas, "tenants": tenants}
 
 
 def every_arrangement(mast):
