@@ -1,0 +1,41 @@
+#!/usr/bin/env python3
+"""Runs the built program, $PROGRAM, on masts that its --effort is too little to settle."""
+from expected import Mast, run
+
+
+def roomy_site(antenna_count):
+    """The antennas may go anywhere, so the old rule breaks no placement rule."""
+    return {
+        "load_limit_nm": 10**12,
+        "winds": [{"from_deg": 22.5 * point, "speed_ms": 35} for point in range(16)],
+        "faces": [{"name": f"F{face}", "bearing_deg": 90 * face, "mounts_m": list(range(20, 300, 2))} for face in range(4)],
+        "antennas": [
+            {"name": f"A{index}", "tenant": "t", "length_m": 1, "width_m": 0.5, "depth_m": 0.2, "lowest_height_m": 0}
+            for index in range(antenna_count)
+        ],
+    }
+
+
+def offered_load(site, *options):
+    code, report = run(site, *options)
+    assert code == 0, (options, report.splitlines()[:2])
+    mast = Mast(site)
+    _, offer = mast.check_report(code, report, has_cost="--cheapest" in options or "--budget" in options)
+    return max(mast.loads(offer))
+
+
+def old_load(site):
+    mast = Mast(site)
+    return max(mast.loads(mast.old_arrangement()))
+
+
+site = roomy_site(120)
+for options in [[], ["--cheapest"], ["--budget", "0"]]:
+    assert offered_load(site, "--effort", "1", *options) <= old_load(site)
+
+# If the old rule's arrangement breaks only the limit, then one was found.
+code, report = run({**site, "load_limit_nm": old_load(site) - 1}, "--effort", "1")
+assert code == 3 and report.splitlines()[1].endswith(f"would need a limit of {old_load(site)} N·m."), report.splitlines()[:2]
+
+site = roomy_site(250)
+assert offered_load(site) <= old_load(site)
