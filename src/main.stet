@@ -105,6 +105,11 @@ fn main() -> u8 {
     }
   }
 
+  // The old rule's arrangement, which the report shows, never beats the verdict above it.
+  claim before report.report(study, old_arrangement, answer, wanted, _) {
+    answer.is_as_good_as(study, wanted, old_arrangement)
+  }
+
   claim before io.write_stdout(text) {
     any report.report returned written { text == written }
   }

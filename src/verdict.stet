@@ -22,6 +22,27 @@ pub type Verdict =
   | over_budget(needed: Int)
   | maybe_over_budget(needed: Int)  // The search stopped before it had ruled out a cheaper one.
 
+// If the rival could be offered, the offer comes no later in the goal's order. If it's just over
+// the budget or the limit, no more is said to be needed than the rival needs.
+pub spec fn Verdict.is_as_good_as(self, study: Study, wanted: Goal, rival: [Size?]) -> Bool {
+  if not rules.keeps_rules(study.site, rival) { return true }
+
+  match self {
+    :fits(offer) => {
+      not wanted.admits(study, rival) or wanted.is_as_well_met(study, offer.arrangement, rival)
+    }
+    :no_room(lightest) | :undecided(lightest) => {
+      not is_within_limit(study, rival)
+        and lightest is some(load)
+        and load <= worst_leverage(study, rival)
+    }
+    :over_budget(needed) | :maybe_over_budget(needed) => {
+      not wanted.admits(study, rival)
+        and (not is_within_limit(study, rival) or needed <= cost_of(study.site, rival))
+    }
+  }
+}
+
 pub fn decide(study: Study, work: Size) -> Verdict {
   claim if result is :fits(offer) {
     rules.keeps_rules(study.site, offer.arrangement) and is_within_limit(study, offer.arrangement)
