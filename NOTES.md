@@ -33,6 +33,8 @@ wouldn't fit.
 14. Without `--kn`, every load and limit is printed exactly, in whole newton metres.
 15. Every site that's accepted gets a report, whatever its costs and limit.
 16. If any tenant is listed, no antenna is moved without its tenant's listed outage being counted.
+17. If the old rule's arrangement breaks no rule and is within any budget, there is room, and the offer
+    is at least as good as it, at any effort.
 
 ## Other rules
 - A separation is the difference in height between two mounts, whatever their faces. It's from centre
@@ -43,7 +45,8 @@ wouldn't fit.
 - The old rule takes the antennas in the file's order, and of equally high mounts takes the first
   that's listed. An antenna for which it has no mount is shown as `-`, and adds no load.
 - The old rule's arrangement and today's are always printed, each with every rule that it breaks,
-  except that two antennas on one mount aren't also said to overlap. Neither is an offer.
+  except that two antennas on one mount aren't also said to overlap. Neither is an offer, though
+  the offer may be the same as one.
 - A fixed antenna has to meet the rules too. If it's too low, points the wrong way or is too close to
   another fixed one, there's no room.
 - A limit, a height, a tolerance or a separation may be met exactly.
@@ -51,6 +54,8 @@ wouldn't fit.
 - Installing a new antenna is listed with the moves, but doesn't count as one in a tie.
 - Everything that moves comes down before anything goes up, so antennas can trade mounts.
 - When nothing is offered, the report gives the lightest load that was found, but not its arrangement.
+  The old rule's counts as found if it keeps the placement rules. So the limit or budget that would be
+  needed is never more than the old rule's arrangement needs.
 - A site is refused if it repeats an antenna's name, a face's name or a mount, or has two antennas on
   one mount today. Names that differ only in case, in spaces at either end or in how an accent is
   typed count as repeats. In `today` and `between`, a name has to be spelled just as it's listed.

@@ -97,12 +97,15 @@ It's **proved** that:
 - **A mast that's fine today isn't made worse.** If no antenna is new, and today's arrangement keeps
   every rule and the limit, there is room, and the offer is either lighter than today's or has no
   moves. That holds with any option, and with `--cheapest` the offer costs nothing.
+- **The old rule never does better.** If its arrangement breaks no rule, and is within any budget,
+  there is room at any effort, and the offer is no heavier, or with `--cheapest` no dearer. If it
+  breaks only the limit, the report gives room or a needed limit that's no more than its load.
 - **The limit or budget that would be needed is enough.** The limit is the worst load of an
   arrangement that keeps the placement rules, and `--kn` rounds it up. The budget is the cost of one
   that also keeps the site's limit. Neither is proved to be the least that would do: even after
   "There is no room", a greater `--effort` may name a lower limit.
 - **`--kn` doesn't change the answer.** The verdict and the offer are worked out from just the site,
-  the effort, and `--cheapest` or `--budget`.
+  the old rule's arrangement, the effort, and `--cheapest` or `--budget`.
 - **"Undecided" is said only if a search stopped early.** Nothing that was found is held back if it
   could be offered. With `--budget`, that isn't proved of what its search for the least cost finds.
 - **The moves** name just the antennas whose mounts change, once each, with the right mounts. None of
@@ -120,7 +123,7 @@ These are **only tested**:
   it settle generated masts of up to ten antennas, and full ones whose antennas are about equally
   long, and place masts of 40 and 200. A nearly full mast of 20 or more, with antennas of many
   lengths, can stay "Undecided" even at ten times the default effort. At the default, so can a
-  half-empty mast of 250, or one of eight identical antennas whose limit is just below the best load
+  half-empty mast of 250 on which the old rule breaks a rule, or one of eight identical antennas whose limit is just below the best load
   found. A greater effort usually helps, but can also miss room that a lesser one finds.
 - That the searches by cost get to an answer. Tests have them settle generated masts of up to ten
   antennas, and masts of 60 where three new ones fit after two moves. With many more moves than that,

@@ -2,6 +2,7 @@
 // claims, and are kept apart from the code on purpose.
 part proofs/costs
 
+import ./score { move_count }
 import ./site { Arrangement, Cost, Outage, Site }
 
 // Returns the cost of moving the marked antennas, wherever they go.
@@ -95,6 +96,13 @@ pub fn of(site: Site, arrangement: Arrangement) -> Int {
   claim result == cost_of(site, arrangement)
 
   of_moving(site, site.moved_in(arrangement))
+}
+
+pub fn count_moves(site: Site, arrangement: Arrangement) -> Int {
+  require arrangement.size == site.antennas.size
+  claim result == move_count(site, arrangement)
+
+  site.moved_in(arrangement).count(is_moved => is_moved)
 }
 
 pub spec fn cost_of(site: Site, arrangement: [Size?]) -> Int {

@@ -4,7 +4,7 @@ import ./partial { Problem }
 import ./rules
 import ./score { is_as_good, move_count }
 import ./search { Branching, Findings }
-import ./site { Arrangement, Budget }
+import ./site { Arrangement, Budget, Site }
 import ./study { Study, is_within_limit, worst_leverage }
 
 pub type Goal = lightest | cheapest | within(Budget)
@@ -95,7 +95,77 @@ pub fn within(problem: Problem, budget: Budget, take start: Findings, work: Size
   by_load
 }
 
+// A search that's cut short can miss an arrangement that's already known, such as the old rule's.
+// This puts that one in place of the search's best, if it keeps the rules and is better.
+pub fn Goal.with_known(
+  self,
+  study: Study,
+  take findings: Findings,
+  known: Arrangement?,
+) -> Findings {
+  proved require if findings.best is some(best) { @ranks(study, best) }
+  claim result.is_complete == (old findings).is_complete
+  claim result.best == (old findings).best or result.best == known
+  claim if result.best is some(best) { @ranks(study, best) }
+  claim if (old findings).best is some(found) {
+    result.best is some(best) and @is_as_well_met(study, best, found)
+  }
+
+  claim if known is some(rival) and @ranks(study, rival) {
+    result.best is some(best) and @is_as_well_met(study, best, rival)
+  }
+
+  // A budget puts cost before moves, but that never trades today's mast for one as heavy.
+  claim every today: Arrangement {
+    if self is :within(_)
+        and study.site.is_today(today)
+        and (old findings).best is some(found)
+        and is_as_good(study, found, today) {
+      result.best is some(best) and is_as_good(study, best, today)
+    }
+  } by {
+    if (old findings).best is some(found) {
+      as_few_moves_as_today_are_free(study.site, found, today)
+    }
+  }
+
+  rival = known else return findings
+  site = study.site
+  if not site.can_hold(rival) { return findings }
+  if findings.best is some(best) and @rank(study, best) <= @rank(study, rival) { return findings }
+
+  is_in_bounds = match self {
+    :lightest => true
+    :cheapest => study.worst_load(rival) <= site.load_limit
+    :within(budget) => costs.of(site, rival) <= budget
+  }
+
+  if is_in_bounds and rules.breaches(site, rival).is_empty() { findings.best = rival }
+  findings
+}
+
+// The least is the best.
+fn Goal.rank(self, study: Study, arrangement: Arrangement) -> (Int, Int, Int) {
+  load = study.worst_load(arrangement)
+  cost = costs.of(study.site, arrangement)
+  moves = costs.count_moves(study.site, arrangement)
+  match self {
+    :lightest => (load, moves, 0)
+    :cheapest => (cost, load, moves)
+    :within(_) => (load, cost, moves)
+  }
+}
+
 // The rest is for the claims.
+
+// The arrangement could be a search's best. Only the search for the cheapest keeps to the limit.
+pub spec fn Goal.ranks(self, study: Study, arrangement: [Size?]) -> Bool {
+  rules.keeps_rules(study.site, arrangement) and match self {
+    :lightest => true
+    :cheapest => is_within_limit(study, arrangement)
+    :within(budget) => cost_of(study.site, arrangement) <= budget
+  }
+}
 
 // The arrangement could be offered.
 pub spec fn Goal.admits(self, study: Study, arrangement: [Size?]) -> Bool {
@@ -113,5 +183,17 @@ pub spec fn Goal.is_as_well_met(self, study: Study, arrangement: [Size?], rival:
     :lightest => load < 0 or load == 0 and moves <= 0
     :cheapest => cost < 0 or cost == 0 and (load < 0 or load == 0 and moves <= 0)
     :within(_) => load < 0 or load == 0 and (cost < 0 or cost == 0 and moves <= 0)
+  }
+}
+
+proof fn as_few_moves_as_today_are_free(site: Site, arrangement: [Size?], today: [Size?]) {
+  claim if site.is_today(today) and move_count(site, arrangement) <= move_count(site, today) {
+    cost_of(site, arrangement) == 0
+  }
+
+  if site.is_today(today) and move_count(site, arrangement) <= move_count(site, today) {
+    prove move_count(site, today) == 0
+    prove every antenna in 0..site.antennas.size { not costs.is_move(site, arrangement, antenna) }
+    unfold costs.moving_cost(site, costs.moves_in(site, arrangement))
   }
 }

@@ -57,13 +57,13 @@ fn report_error(exit_code: u8, message: Str) -> u8 {
 
 fn main() -> u8 {
   // The site that's judged is the one in the file, with the leverages that Python gave for it.
-  claim before verdict.decide_for(study, _, _) {
+  claim before verdict.decide_for(study, _, _, _) {
     (any io.read(_, _) returned source { site_file.is_site_in(source, study.site) })
       and legacy.study_site(study.site) returned study
   }
 
   // It's judged by the goal that the command line gives.
-  claim before verdict.decide_for(_, wanted, _) {
+  claim before verdict.decide_for(_, wanted, _, _) {
     any cli.read<Options>(_) returned asked {
       match wanted {
         :lightest => not asked.cheapest and asked.budget is none
@@ -74,7 +74,7 @@ fn main() -> u8 {
   }
 
   // The search gets the effort that was asked for. So --kn changes nothing that it's given.
-  claim before verdict.decide_for(_, _, work) {
+  claim before verdict.decide_for(_, _, work, _) {
     any cli.read<Options>(_) returned asked { work == asked.effort * work_per_effort }
   }
 
@@ -85,7 +85,7 @@ fn main() -> u8 {
 
   // The report and the exit code give the verdict on that site.
   claim before report.report(study, old_arrangement, answer, wanted, _) {
-    verdict.decide_for(study, wanted, _) returned answer
+    verdict.decide_for(study, wanted, _, old_arrangement) returned answer
       and legacy.old_arrangement(study.site) returned old_arrangement
   }
 
@@ -148,7 +148,8 @@ fn main() -> u8 {
     return report_error(exit_failed, "the Python module failed: {reason}")
   }
 
-  answer = verdict.decide_for(study, options.goal(), options.effort * work_per_effort)
+  work = options.effort * work_per_effort
+  answer = verdict.decide_for(study, options.goal(), work, old_arrangement)
   output = report.report(study, old_arrangement, answer, options.goal(), options.unit())
   io.write_stdout(output) catch e {
     return report_error(exit_failed, "the report is incomplete: {e}")

@@ -62,9 +62,7 @@ pub fn Problem.score(self, arrangement: Arrangement) -> Int {
   require @study.site.can_hold(arrangement)
   claim result == score_of(@study, arrangement)
 
-  moves = @study.site.moved_in(arrangement).count(is_moved => is_moved)
-  prove moves == score.move_count(@study.site, arrangement)
-
+  moves = costs.count_moves(@study.site, arrangement)
   least_score(@study.site, @study.worst_load(arrangement)) + moves
 }
 

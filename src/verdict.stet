@@ -43,7 +43,8 @@ pub spec fn Verdict.is_as_good_as(self, study: Study, wanted: Goal, rival: [Size
   }
 }
 
-pub fn decide(study: Study, work: Size) -> Verdict {
+// `known` is an arrangement to fall back on. It may break any rule.
+pub fn decide(study: Study, work: Size, known: Arrangement? = none) -> Verdict {
   claim if result is :fits(offer) {
     rules.keeps_rules(study.site, offer.arrangement) and is_within_limit(study, offer.arrangement)
   }
@@ -62,11 +63,15 @@ pub fn decide(study: Study, work: Size) -> Verdict {
     }
   }
 
-  // It's undecided only if the search was cut short, and had found nothing that could be offered.
+  // It's undecided only if the search was cut short, and nothing was found that could be offered.
   claim every search.search(_, _) returned found {
     (result is :undecided(_))
-      == (not found.is_complete and not (found.best is some(best) and is_within_limit(study, best)))
+      == (not found.is_complete
+        and not (found.best is some(best) and is_within_limit(study, best))
+        and not (known is some(rival) and Goal.lightest.admits(study, rival)))
   }
+
+  claim if known is some(rival) { result.is_as_good_as(study, :lightest, rival) }
 
   // If it's called the best, none is lighter, and none that's as light has fewer moves.
   claim if result is :fits(offer) and offer.is_best {
@@ -92,7 +97,7 @@ pub fn decide(study: Study, work: Size) -> Verdict {
     }
   }
 
-  findings = search.search(study, work)
+  findings = Goal.lightest.with_known(study, search.search(study, work), known)
   if findings.best is some(best) and study.allows(best) {
     return :fits(Offer { arrangement: best, is_best: findings.is_complete })
   }
@@ -107,7 +112,7 @@ pub fn decide(study: Study, work: Size) -> Verdict {
 
 // Whether there's room is asked first, without regard to cost. So a mast that has none gets the
 // same verdict whatever the goal, and the searches by cost can start from an arrangement that fits.
-pub fn decide_for(study: Study, wanted: Goal, work: Size) -> Verdict {
+pub fn decide_for(study: Study, wanted: Goal, work: Size, known: Arrangement? = none) -> Verdict {
   // An offer keeps the rules, the limit and the budget.
   claim if result is :fits(offer) { wanted.admits(study, offer.arrangement) }
 
@@ -135,7 +140,7 @@ pub fn decide_for(study: Study, wanted: Goal, work: Size) -> Verdict {
   claim if wanted is :lightest
       or result is :no_room(_) | :undecided(_)
       or (every arrangement: Arrangement { not Goal.lightest.admits(study, arrangement) }) {
-    decide(study, work) returned result
+    decide(study, work, known) returned result
   }
 
   // The budget is left in doubt only if the search within it was cut short.
@@ -156,6 +161,8 @@ pub fn decide_for(study: Study, wanted: Goal, work: Size) -> Verdict {
     if found.best is some(best) and wanted.admits(study, best) { result is :fits(_) }
   }
 
+  claim if known is some(rival) { result.is_as_good_as(study, wanted, rival) }
+
   // Nobody is charged to make worse a mast that's fine as it stands.
   claim every today: Arrangement {
     if study.site.is_today(today) and Goal.lightest.admits(study, today) {
@@ -167,16 +174,16 @@ pub fn decide_for(study: Study, wanted: Goal, work: Size) -> Verdict {
     costs.no_moves_are_free(study.site, today)
   }
 
-  by_load = decide(study, work)
+  by_load = decide(study, work, known)
   if by_load is :no_room(_) { return by_load }
 
   match wanted {
     :lightest => by_load
     :cheapest => {
       findings = goal.cheapest(Problem(study), study.site.load_limit, by_load.offered(), work)
-      offer_in(study, findings) else by_load
+      offer_in(study, wanted.with_known(study, findings, known)) else by_load
     }
-    :within(budget) => decide_within(Problem(study), budget, by_load, work)
+    :within(budget) => decide_within(Problem(study), budget, by_load, work, known)
   }
 }
 
@@ -184,14 +191,21 @@ fn Verdict.offered(self) -> Arrangement? {
   if self is :fits(offer) { offer.arrangement } else { none }
 }
 
-inline fn decide_within(problem: Problem, budget: Budget, by_load: Verdict, work: Size) -> Verdict {
+inline fn decide_within(
+  problem: Problem,
+  budget: Budget,
+  by_load: Verdict,
+  work: Size,
+  known: Arrangement?,
+) -> Verdict {
   study = problem.study
   var start = Findings { best: none, is_complete: false }, needed: Int? = none
   if by_load is :fits(offer) and costs.of(study.site, offer.arrangement) <= budget {
     start = Findings { best: offer.arrangement, is_complete: offer.is_best }
   } else {
     // This search doesn't depend on the budget, so asking again with the needed one gets an offer.
-    cheapest = search.cheapest_within(problem, study.site.load_limit, by_load.offered(), work)
+    var cheapest = search.cheapest_within(problem, study.site.load_limit, by_load.offered(), work)
+    if not cheapest.is_complete { cheapest = Goal.cheapest.with_known(study, cheapest, known) }
     if cheapest.best is some(found) {
       cost = costs.of(study.site, found)
       if cost > budget and cheapest.is_complete { return :over_budget(cost) }
@@ -199,7 +213,8 @@ inline fn decide_within(problem: Problem, budget: Budget, by_load: Verdict, work
     }
   }
 
-  findings = goal.within(problem, budget, start, work / 2)
+  findings =
+    Goal.within(budget).with_known(study, goal.within(problem, budget, start, work / 2), known)
   offer_in(study, findings) else {
     cost = needed else return by_load
     if findings.is_complete { :over_budget(cost) } else { :maybe_over_budget(cost) }

@@ -123,7 +123,11 @@ test "taking down what moves, and then putting it up, gives the offer with no mo
 fn rank(study: Study, wanted: Goal, arrangement: Arrangement) -> (Int, Int, Int) {
   (load, moves) = model.load_and_moves(study, arrangement)
   cost = model.cost(study.site, arrangement)
-  if wanted is :cheapest { (cost, load, moves) } else { (load, cost, moves) }
+  match wanted {
+    :lightest => (load, moves, 0)
+    :cheapest => (cost, load, moves)
+    :within(_) => (load, cost, moves)
+  }
 }
 
 fn expect_truthful_on_cost(
@@ -210,5 +214,29 @@ test "the top of a full face is cleared the cheaper way, whatever the costs and 
 
   if least > 0 {
     expect decide_for(study, :within(least - 1), 1_000_000_000) == :over_budget(least)
+  }
+}
+
+test "however short the search, the verdict is as good as an arrangement that's known" (seed: u64) {
+  study = model.with_costs(model.small_study(seed), seed)
+  var rng = random.new(seed)
+  known = rng.choice(model.every_arrangement(study.site)) else return
+  (load, _) = model.load_and_moves(study, known)
+  cost = model.cost(study.site, known)
+  for wanted in goals_for(study, seed) + [Goal.lightest, Goal.within(cost)] {
+    is_over_limit = load > study.site.load_limit
+    is_over_budget = wanted is :within(budget) and cost > budget
+    match decide_for(study, wanted, rng.below(2) * rng.below(100_000), known) {
+      :fits(offer) => {
+        if is_over_limit or is_over_budget { continue }
+        expect rank(study, wanted, offer.arrangement) <= rank(study, wanted, known)
+      }
+      :no_room(lightest) | :undecided(lightest) => {
+        expect is_over_limit and lightest is some(needed) and needed <= load
+      }
+      :over_budget(needed) | :maybe_over_budget(needed) => {
+        expect is_over_limit or is_over_budget and needed <= cost
+      }
+    }
   }
 }
