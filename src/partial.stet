@@ -512,6 +512,10 @@ pub spec fn Partial.can_become(self, site: Site, rival: [Size?]) -> Bool {
     }
 }
 
+pub spec fn Partial.is_placed(self) -> Bool {
+  every place in @arrangement { place is not none }
+}
+
 // Nothing has been placed or ruled out yet.
 pub spec fn Partial.can_become_any(self, site: Site) -> Bool {
   (every place in @arrangement { place is none }) and every rival: Arrangement {

@@ -2,6 +2,7 @@
 import random
 import ./assignment { Assignment }
 import ./costs { cost_of }
+import ./descent { Descent }
 import ./partial { Choice, Partial, Problem, least_score }
 import ./rules
 import ./score { is_as_good, score_of }
@@ -274,7 +275,7 @@ fn Searcher.explore(edit self, take start: Partial, allowance: Int) -> Bool {
   proved require start.is_sound(@problem.study)
   claim @follows(old self)
   claim if result { @has_exhausted(start) }
-  claim if every place in (old start).arrangement { place is not none } { result }
+  claim if (old start).is_placed() { result }
 
   @choose_moves(start, Rate(), @work_left - allowance, is_root: true)
 }
@@ -330,13 +331,13 @@ fn Searcher.choose_moves(
   proved require partial.is_sound(@problem.study)
   claim @follows(old self)
   claim if result { @has_exhausted(old partial) }
-  claim if every place in (old partial).arrangement { place is not none } { result }
+  claim if (old partial).is_placed() { result }
 
   budget = @budget else return @descend(partial, stop_at)
   if partial.final_score() is not none { return @descend(partial, stop_at) }
   if @is_over_budget(partial) { return true }
   if @work_left <= stop_at { return false }
-  prove not every place in partial.arrangement { place is not none }
+  prove not partial.is_placed()
 
   relaxed = @narrow(edit partial, edit rate, budget, is_root) else return true
   is_by_mounts = @branching is :by_mounts
@@ -409,31 +410,48 @@ fn Searcher.descend(edit self, take partial: Partial, stop_at: Int) -> Bool {
   proved require partial.is_sound(@problem.study)
   claim @follows(old self)
   claim if result { @has_exhausted(old partial) }
-  claim if every place in (old partial).arrangement { place is not none } { result }
+  claim if (old partial).is_placed() { result }
 
-  if partial.final_score() is some(score) {
-    @consider(partial.arrangement, score)
-    return true
+  var descent = Descent(partial)
+  @resume(edit descent, stop_at)
+}
+
+// Goes on with a depth-first search. Returns true if it has nothing left to try.
+fn Searcher.resume(edit self, edit descent: Descent, stop_at: Int) -> Bool {
+  spec study = (old @problem).study
+  proved require descent.is_sound(@problem.study)
+  claim @follows(old self) and descent.is_sound(study)
+  claim every rival: Arrangement {
+    if (old descent).can_reach(study, rival) and @wants(rival) {
+      not result and descent.can_reach(study, rival)
+    }
   }
 
-  if @is_over_budget(partial) { return true }
-  if @work_left <= stop_at { return false }
-  @work_left -= partial.work(@problem)
-  branches = partial.branches(@problem, @cutoff)
-  for done, branch in branches {
+  claim if (old descent).is_placed() { result }
+
+  loop {
+    invariant @follows(old self) and descent.is_sound(study)
+    invariant if (old descent).is_placed() { descent.is_placed() }
     invariant every rival: Arrangement {
-      if partial.can_become(@problem.study.site, rival) and @wants(rival) {
-        every tried in 0..done { not branches[tried].leads_to(@problem.study, rival) }
-      }
+      if (old descent).can_reach(study, rival) and @wants(rival) { descent.can_reach(study, rival) }
     }
 
-    if branch.bound >= @cutoff { break }
-    var next = copy partial
-    next.place(@problem, branch.antenna, branch.mount)
-    if not @descend(next, stop_at) { return false }
-  }
+    partial = descent.next(@problem, @cutoff) else return true
+    if partial.final_score() is some(score) {
+      @consider(partial.arrangement, score)
+      continue
+    }
 
-  true
+    prove not partial.is_placed()
+    if @is_over_budget(partial) { continue }
+    if @work_left <= stop_at {
+      descent.put_back(@problem, partial)
+      return false
+    }
+
+    @work_left -= partial.work(@problem)
+    descent.branch_out(@problem, partial, @cutoff)
+  }
 }
 
 // On a large site, a depth-first search never gets back to its early choices. This revisits them,
