@@ -1,5 +1,8 @@
 #!/usr/bin/env python3
 """Runs the built program, $PROGRAM, on masts that its --effort is too little to settle."""
+import json
+import os
+
 from expected import Mast, run
 
 
@@ -39,3 +42,9 @@ assert code == 3 and report.splitlines()[1].endswith(f"would need a limit of {ol
 
 site = roomy_site(250)
 assert offered_load(site) <= old_load(site)
+
+# The least effort finds room on this mast, with none to spare.
+with open(os.path.join(os.path.dirname(__file__), "crowded.json")) as file:
+    site = json.load(file)
+loads = [offered_load(site, "--effort", str(effort)) for effort in [1, 2, 3, 5, 10, 20]]
+assert loads == sorted(loads, reverse=True), loads
