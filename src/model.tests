@@ -32,6 +32,12 @@ pub fn medium_study(seed: u64) -> Study {
   draw_study(seed, heights, mounts_per_face: (6, 8), antenna_counts: (8, 10))
 }
 
+// Fourteen to eighteen antennas on 30 to 36 mounts, which a short search seldom settles.
+pub fn large_study(seed: u64) -> Study {
+  heights = List.filled_by(40, height => height)
+  draw_study(seed, heights, mounts_per_face: (10, 12), antenna_counts: (14, 18))
+}
+
 // The leverages are arbitrary, so the search can't rely on the stand-in's formula. They're often
 // tiny, to make ties.
 fn draw_study(

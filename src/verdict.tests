@@ -240,3 +240,35 @@ test "however short the search, the verdict is as good as an arrangement that's 
     }
   }
 }
+
+// Returns the load that's offered or said to be needed, and then the offer's moves.
+fn quality_of(study: Study, verdict: Verdict) -> (Int, Int)? {
+  match verdict {
+    :fits(offer) => model.load_and_moves(study, offer.arrangement)
+    :no_room(lightest) | :undecided(lightest) => (try lightest, 0)
+    :over_budget(_) | :maybe_over_budget(_) => panic("there's no budget")
+  }
+}
+
+test "a greater effort never gives a worse answer" (seed: u64) {
+  drawn = model.large_study(seed)
+  var rng = random.new(seed)
+  work = rng.between(50_000, 500_000)
+
+  // A limit that a short search only just meets is the easiest one to miss.
+  roomy = model.with_limit(drawn, 1_000_000)
+  (load, _) = quality_of(roomy, decide(roomy, 4 * work)) else (0, 0)
+  for study in [roomy, model.with_limit(drawn, load), model.with_limit(drawn, load * 9 / 10)] {
+    var lesser = decide(study, work)
+    for effort in 2..=12 {
+      greater = decide(study, effort * work)
+      if lesser is :fits(_) { expect greater is :fits(_) }
+      if lesser is :no_room(_) { expect greater is :no_room(_) }
+      if quality_of(study, lesser) is some(was) {
+        expect quality_of(study, greater) is some(now) and now <= was
+      }
+
+      lesser = greater
+    }
+  }
+}
