@@ -35,6 +35,8 @@ wouldn't fit.
 16. If any tenant is listed, no antenna is moved without its tenant's listed outage being counted.
 17. If the old rule's arrangement breaks no rule and is within any budget, there is room, and the offer
     is at least as good as it, at any effort.
+18. With neither `--cheapest` nor `--budget`, a greater effort finds room whenever a lesser one does,
+    and its offer is no heavier.
 
 ## Other rules
 - A separation is the difference in height between two mounts, whatever their faces. It's from centre

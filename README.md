@@ -24,7 +24,8 @@ Building needs Python 3.11 or later and a C compiler. Keep main.foreign/ beside 
 [examples/serra.txt](examples/serra.txt) is what the first two print. `--effort` is how long to
 search, very roughly in seconds, and is 10 by default. The same site and options always give the same
 report. On a large or crowded mast the search may stop before it has ruled out a better arrangement,
-and says so.
+and says so. With neither `--cheapest` nor `--budget`, a greater effort goes on from where a lesser
+one stops, so it never loses room or offers a heavier arrangement.
 
 By default, cost plays no part. With either of these options, but not both, the report also gives the
 cost of the moves, tenant by tenant. They search by load first and then by cost, so they may spend
@@ -124,7 +125,7 @@ These are **only tested**:
   long, and place masts of 40 and 200. A nearly full mast of 20 or more, with antennas of many
   lengths, can stay "Undecided" even at ten times the default effort. At the default, so can a
   half-empty mast of 250 on which the old rule breaks a rule, or one of eight identical antennas whose limit is just below the best load
-  found. A greater effort usually helps, but can also miss room that a lesser one finds.
+  found. A greater effort usually helps.
 - That the searches by cost get to an answer. Tests have them settle generated masts of up to ten
   antennas, and masts of 60 where three new ones fit after two moves. With many more moves than that,
   on a mast of 40 or more, they often stop early, and the offer can then be well short of the best.

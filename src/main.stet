@@ -10,19 +10,20 @@ import ./goal { Goal }
 import ./legacy
 import ./report
 import ./rules
+import ./search { Effort }
 import ./site { Budget }
 import ./site_file
 import ./units { Unit }
 import ./verdict { Verdict }
 
-type Effort = Int where 1 <= it <= 1_000_000
+type Rounds = Int where 1 <= it <= 1_000_000
 
-const work_per_effort = 400_000_000  // This takes roughly a second.
+const work_per_round = 400_000_000  // This takes roughly a second.
 
 // Finds out whether every antenna fits on a mast, and where each should go.
 data Options {
   site: cli.File,       // the mast, its antennas and the winds, in JSON
-  effort: Effort = 10,  // how long to search, very roughly in seconds
+  effort: Rounds = 10,  // how long to search, very roughly in seconds
   cheapest: Bool,       // propose the cheapest arrangement, and not the lightest
   budget: Budget?,      // propose the lightest whose moves cost N or less
   kn: Bool,             // give loads and limits in kN·m, and not N·m
@@ -74,8 +75,10 @@ fn main() -> u8 {
   }
 
   // The search gets the effort that was asked for. So --kn changes nothing that it's given.
-  claim before verdict.decide_for(_, _, work, _) {
-    any cli.read<Options>(_) returned asked { work == asked.effort * work_per_effort }
+  claim before verdict.decide_for(_, _, effort, _) {
+    any cli.read<Options>(_) returned asked {
+      effort.rounds == asked.effort and effort.work_per_round == work_per_round
+    }
   }
 
   // The report is in kilonewton metres just when --kn is given.
@@ -148,8 +151,8 @@ fn main() -> u8 {
     return report_error(exit_failed, "the Python module failed: {reason}")
   }
 
-  work = options.effort * work_per_effort
-  answer = verdict.decide_for(study, options.goal(), work, old_arrangement)
+  effort = Effort { rounds: options.effort, work_per_round }
+  answer = verdict.decide_for(study, options.goal(), effort, old_arrangement)
   output = report.report(study, old_arrangement, answer, options.goal(), options.unit())
   io.write_stdout(output) catch e {
     return report_error(exit_failed, "the report is incomplete: {e}")

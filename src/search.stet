@@ -1,4 +1,6 @@
 // Looks for the arrangement with the least load, and then the fewest moves, by branch and bound.
+part rounds
+
 import random
 import ./assignment { Assignment }
 import ./costs { cost_of }
@@ -16,25 +18,6 @@ pub data Findings {
 
   // True if no arrangement within the load limit is better than `best`.
   is_complete: Bool,
-}
-
-// The search counts its work instead of timing it, so that a site always gets the same answer.
-pub fn search(study: Study, work: Size) -> Findings {
-  claim if result.best is some(best) { rules.keeps_rules(study.site, best) }
-  claim every rival: Arrangement {
-    if (result.is_complete or study.site.is_today(rival))
-        and rules.keeps_rules(study.site, rival)
-        and is_within_limit(study, rival) {
-      result.best is some(best) and is_as_good(study, best, rival)
-    }
-  }
-
-  problem = Problem(study)
-  var searcher = Searcher { problem, work_left: work }, empty = Partial(problem)
-  searcher.tune(edit empty)
-  is_complete = searcher.lighten(empty, work)
-
-  Findings { best: searcher.best, is_complete }
 }
 
 // How a search by cost goes on while the budget could run out. It's usually quicker to settle which
@@ -206,12 +189,16 @@ fn Searcher.lighten(edit self, empty: Partial, work: Size) -> Bool {
   @explore_without_moves(empty, work / 20)
 
   // The limit is ignored at first, since an arrangement that's too heavy can still be improved.
-  // On a very large site, placing each antenna once takes more than this pass's usual share.
-  one_descent = @problem.study.site.antennas.size * empty.work(@problem) / 2
-  if @explore(empty, min(max(work / 4, one_descent), @work_left)) { return true }
+  if @explore(empty, min(first_pass_share(@problem, empty, work), @work_left)) { return true }
 
   @improve(empty, @work_left * 2 / 3)
   @explore_within_limit(empty)
+}
+
+// On a very large site, placing each antenna once takes more than the first pass's usual share.
+fn first_pass_share(problem: Problem, empty: Partial, work: Int) -> Int {
+  one_descent = problem.study.site.antennas.size * empty.work(problem) / 2
+  max(work / 4, one_descent)
 }
 
 fn Searcher.cheapen(edit self, empty: Partial, work: Size) -> Bool {
@@ -280,8 +267,8 @@ fn Searcher.explore(edit self, take start: Partial, allowance: Int) -> Bool {
   @choose_moves(start, Rate(), @work_left - allowance, is_root: true)
 }
 
-// Leaves each antenna where it is today, if the rules allow that, and places the others around
-// them. A search that's cut short may never come to these arrangements by itself.
+// Places the other antennas around those that can stay where they are today. A search that's cut
+// short may never come to these arrangements by itself.
 fn Searcher.explore_without_moves(edit self, empty: Partial, allowance: Int) {
   proved require empty.is_sound(@problem.study) and empty.can_become_any(@problem.study.site)
   claim @follows(old self)
@@ -291,22 +278,36 @@ fn Searcher.explore_without_moves(edit self, empty: Partial, allowance: Int) {
     }
   }
 
+  _ = @explore(unmoved(@problem, empty), allowance)
+}
+
+// Leaves each antenna where it is today, if the rules allow that.
+fn unmoved(problem: Problem, empty: Partial) -> Partial {
+  spec site = problem.study.site
+  proved require empty.is_sound(problem.study) and empty.can_become_any(site)
+  claim result.is_sound(problem.study)
+  claim every today: Arrangement {
+    if site.is_today(today) and rules.keeps_rules(site, today) {
+      result.can_become(site, today) and result.is_placed()
+    }
+  }
+
   var rest = copy empty
-  for antenna, place in @problem.study.site.today() {
-    invariant rest.is_sound(@problem.study)
+  for antenna, place in problem.study.site.today() {
+    invariant rest.is_sound(problem.study)
     invariant every today: Arrangement {
-      if @problem.study.site.is_today(today) and rules.keeps_rules(@problem.study.site, today) {
-        rest.can_become(@problem.study.site, today)
+      if site.is_today(today) and rules.keeps_rules(site, today) {
+        rest.can_become(site, today)
           and every earlier in 0..antenna { rest.arrangement[earlier] is not none }
       }
     }
 
     if place is some(mount) and rest.may_place(antenna, mount) {
-      rest.place(@problem, antenna, mount)
+      rest.place(problem, antenna, mount)
     }
   }
 
-  _ = @explore(rest, allowance)
+  rest
 }
 
 // Spends the remaining work on arrangements within the load limit, which can rule out a lot more.
@@ -460,11 +461,23 @@ fn Searcher.improve(edit self, empty: Partial, allowance: Int) {
   proved require empty.is_sound(@problem.study) and empty.can_become_any(@problem.study.site)
   claim @follows(old self)
 
-  stop_at = @work_left - allowance
-  var rng = random.new(1), misses = 0
-  while @work_left > stop_at and misses < groups_without_gain {
-    best = @best else return
-    group = choose_group(@problem.study, best, edit rng)
+  var regrouping = Regrouping()
+  @regroup(edit regrouping, empty, allowance)
+}
+
+// How far `improve` has got. `misses` counts the groups since the last one that gained anything.
+type Regrouping { rng: random.Rng, misses: Int = 0, work_done: Int = 0 }
+
+fn Regrouping.new() -> Regrouping { Regrouping { rng: random.new(1) } }
+
+fn Searcher.regroup(edit self, edit regrouping: Regrouping, empty: Partial, allowance: Int) {
+  proved require empty.is_sound(@problem.study) and empty.can_become_any(@problem.study.site)
+  claim @follows(old self)
+
+  start_at = @work_left
+  while start_at - @work_left < allowance and regrouping.misses < groups_without_gain {
+    best = @best else break
+    group = choose_group(@problem.study, best, edit regrouping.rng)
     var rest = copy empty
     @work_left -= empty.work(@problem)
     for antenna, place in best {
@@ -477,8 +490,10 @@ fn Searcher.improve(edit self, empty: Partial, allowance: Int) {
     @tune(edit rest)
     before = (@cutoff, @budget)
     _ = @explore(rest, 200 * rest.work(@problem))
-    misses = if (@cutoff, @budget) != before { 0 } else { misses + 1 }
+    regrouping.misses = if (@cutoff, @budget) != before { 0 } else { regrouping.misses + 1 }
   }
+
+  regrouping.work_done += start_at - @work_left
 }
 
 // Chooses antennas that are mostly near one another in height, as those get in each other's way.

@@ -1,11 +1,12 @@
 import ./model
 
 const ample_work = 1_000_000_000
+const ample_effort = Effort { rounds: 1, work_per_round: ample_work }
 
 test "the search finds the least load, and then the fewest moves" (seed: u64) {
   study = model.small_study(seed)
   valid = model.every_arrangement(study.site)
-  findings = search(study, ample_work)
+  findings = search(study, ample_effort)
   expect findings.is_complete
   expect findings.best.map(best => model.load_and_moves(study, best))
     == valid.map(arrangement => model.load_and_moves(study, arrangement)).min()
@@ -79,7 +80,7 @@ test "a medium mast's least cost is settled, and buys just the load that it was 
 ) {
   study = model.with_costs(model.medium_study(seed), seed)
   problem = Problem(study)
-  lightest = search(model.with_limit(study, 1_000_000), ample_work).best else return
+  lightest = search(model.with_limit(study, 1_000_000), ample_effort).best else return
   load_limit = study.worst_load(lightest) * 5 / 4
   findings = cheapest_within(problem, load_limit, none, ample_work)
   cheapest = findings.best else panic("the lightest is within the limit")

@@ -4,7 +4,7 @@ import ./goal { Goal }
 import ./partial { Problem }
 import ./rules
 import ./score { is_as_good }
-import ./search { Findings }
+import ./search { Effort, Findings }
 import ./site { Arrangement, Budget, Site }
 import ./study { Study, is_within_limit, worst_leverage }
 
@@ -44,7 +44,7 @@ pub spec fn Verdict.is_as_good_as(self, study: Study, wanted: Goal, rival: [Size
 }
 
 // `known` is an arrangement to fall back on. It may break any rule.
-pub fn decide(study: Study, work: Size, known: Arrangement? = none) -> Verdict {
+pub fn decide(study: Study, effort: Effort, known: Arrangement? = none) -> Verdict {
   claim if result is :fits(offer) {
     rules.keeps_rules(study.site, offer.arrangement) and is_within_limit(study, offer.arrangement)
   }
@@ -97,7 +97,7 @@ pub fn decide(study: Study, work: Size, known: Arrangement? = none) -> Verdict {
     }
   }
 
-  findings = Goal.lightest.with_known(study, search.search(study, work), known)
+  findings = Goal.lightest.with_known(study, search.search(study, effort), known)
   if findings.best is some(best) and study.allows(best) {
     return :fits(Offer { arrangement: best, is_best: findings.is_complete })
   }
@@ -112,7 +112,12 @@ pub fn decide(study: Study, work: Size, known: Arrangement? = none) -> Verdict {
 
 // Whether there's room is asked first, without regard to cost. So a mast that has none gets the
 // same verdict whatever the goal, and the searches by cost can start from an arrangement that fits.
-pub fn decide_for(study: Study, wanted: Goal, work: Size, known: Arrangement? = none) -> Verdict {
+pub fn decide_for(
+  study: Study,
+  wanted: Goal,
+  effort: Effort,
+  known: Arrangement? = none,
+) -> Verdict {
   // An offer keeps the rules, the limit and the budget.
   claim if result is :fits(offer) { wanted.admits(study, offer.arrangement) }
 
@@ -140,7 +145,7 @@ pub fn decide_for(study: Study, wanted: Goal, work: Size, known: Arrangement? = 
   claim if wanted is :lightest
       or result is :no_room(_) | :undecided(_)
       or (every arrangement: Arrangement { not Goal.lightest.admits(study, arrangement) }) {
-    decide(study, work, known) returned result
+    decide(study, effort, known) returned result
   }
 
   // The budget is left in doubt only if the search within it was cut short.
@@ -174,9 +179,10 @@ pub fn decide_for(study: Study, wanted: Goal, work: Size, known: Arrangement? = 
     costs.no_moves_are_free(study.site, today)
   }
 
-  by_load = decide(study, work, known)
+  by_load = decide(study, effort, known)
   if by_load is :no_room(_) { return by_load }
 
+  work = effort.work()
   match wanted {
     :lightest => by_load
     :cheapest => {

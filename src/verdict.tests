@@ -2,6 +2,10 @@ import random
 import ./model
 import ./site { Separation }
 
+const ample_effort = one_round(1_000_000_000)
+
+fn one_round(work: Size) -> Effort { Effort { rounds: 1, work_per_round: work } }
+
 fn allowed_scores(study: Study) -> List<(Int, Int)> {
   model.every_arrangement(study.site)
     .map(arrangement => model.load_and_moves(study, arrangement))
@@ -32,7 +36,7 @@ fn expect_truthful(study: Study, verdict: Verdict) {
 test "with enough work, the verdict is the model's" (first_seed: u32) {
   for seed in 0..10 {
     study = model.small_study(u64(first_seed) * 10 + u64(seed))
-    verdict = decide(study, 1_000_000_000)
+    verdict = decide(study, ample_effort)
     expect verdict is :fits(Offer { is_best: true, .. }) | :no_room(_)
     expect_truthful(study, verdict)
   }
@@ -40,7 +44,7 @@ test "with enough work, the verdict is the model's" (first_seed: u32) {
 
 test "a search that's cut short never says more than it knows" (seed: u64) {
   study = model.small_study(seed)
-  for work in 0..120_000 by 2000 { expect_truthful(study, decide(study, work)) }
+  for work in 0..120_000 by 2000 { expect_truthful(study, decide(study, one_round(work))) }
 }
 
 test "a short search does as well as installing a new antenna and moving nothing" (seed: u64) {
@@ -55,7 +59,7 @@ test "a short search does as well as installing a new antenna and moving nothing
     today =
       List.filled_by(built.size, antenna => if antenna == new { none } else { built[antenna] })
     study = model.with_today(model.with_limit(drawn, load), today)
-    expect decide(study, 1000) is :fits(offer)
+    expect decide(study, one_round(1000)) is :fits(offer)
       and model.load_and_moves(study, offer.arrangement) <= (load, 0)
   }
 }
@@ -73,33 +77,33 @@ test "a short search sees that two antennas can't get far enough apart" (seed: u
   site.separations.push(Separation { first, second, distance })
 
   study = Study.of(site, drawn.leverages) else panic("no antenna, mount or wind was added")
-  expect decide(study, 150_000) == :no_room(none)
+  expect decide(study, one_round(150_000)) == :no_room(none)
 }
 
 test "a short search fills the faces, and sees that one more antenna won't fit" (seed: u64) {
-  expect decide(model.full_study(seed, extra_antennas: 0), 10_000_000) is :fits(_)
-  expect decide(model.full_study(seed, extra_antennas: 1), 10_000_000) == :no_room(none)
+  expect decide(model.full_study(seed, extra_antennas: 0), one_round(10_000_000)) is :fits(_)
+  expect decide(model.full_study(seed, extra_antennas: 1), one_round(10_000_000)) == :no_room(none)
 }
 
 // The claims mostly allow `undecided`, so this shows that a mast of this size gets an answer.
 test "a medium mast is settled, and the limit that it's said to need is just enough" (seed: u64) {
   study = model.medium_study(seed)
-  needed = match decide(model.with_limit(study, 0), 1_000_000_000) {
+  needed = match decide(model.with_limit(study, 0), ample_effort) {
     :no_room(lightest) => lightest else return
     :fits(_) => 0
     :undecided(_) => panic("the work was ample")
     :over_budget(_) | :maybe_over_budget(_) => panic("there's no budget")
   }
 
-  expect decide(model.with_limit(study, needed), 1_000_000_000) is :fits(offer)
+  expect decide(model.with_limit(study, needed), ample_effort) is :fits(offer)
     and offer.is_best
     and model.load_and_moves(study, offer.arrangement).0 == needed
   if needed == 0 { return }
 
   // With little work, the first pass is cut short and the later ones have to agree with it.
   for work in [300_000, 600_000, 1_200_000] {
-    expect decide(model.with_limit(study, needed), work) is not :no_room(_)
-    expect decide(model.with_limit(study, needed - 1), work) is not :fits(_)
+    expect decide(model.with_limit(study, needed), one_round(work)) is not :no_room(_)
+    expect decide(model.with_limit(study, needed - 1), one_round(work)) is not :fits(_)
   }
 }
 
@@ -107,7 +111,7 @@ test "taking down what moves, and then putting it up, gives the offer with no mo
   seed: u64,
 ) {
   study = model.small_study(seed)
-  :fits(offer) = decide(study, 1_000_000_000) else return
+  :fits(offer) = decide(study, ample_effort) else return
   var mast = study.site.today()
   planned = moves(study.site, offer.arrangement)
   for move in planned { expect replace(edit mast[move.antenna], none) == move.from }
@@ -134,9 +138,9 @@ fn expect_truthful_on_cost(
   study: Study,
   valid: [Arrangement],
   wanted: Goal,
-  work: Size,
+  effort: Effort,
 ) -> Verdict {
-  verdict = decide_for(study, wanted, work)
+  verdict = decide_for(study, wanted, effort)
   allowed = valid.filter(it => model.load_and_moves(study, it).0 <= study.site.load_limit)
   affordable =
     allowed.filter(it => wanted is not :within(budget) or model.cost(study.site, it) <= budget)
@@ -148,12 +152,12 @@ fn expect_truthful_on_cost(
           == affordable.map(it => rank(study, wanted, it)).min()
       }
     }
-    :no_room(_) | :undecided(_) => expect verdict == decide(study, work)
+    :no_room(_) | :undecided(_) => expect verdict == decide(study, effort)
     :over_budget(needed) | :maybe_over_budget(needed) => {
       if verdict is :over_budget(_) { expect affordable.is_empty() }
       expect wanted is :within(budget) and needed > budget
       expect allowed.any(arrangement => model.cost(study.site, arrangement) == needed)
-      expect decide_for(study, :within(needed), work) is :fits(_)
+      expect decide_for(study, :within(needed), effort) is :fits(_)
     }
   }
 
@@ -172,7 +176,7 @@ test "with enough work, the verdict on cost is the model's" (seed: u64) {
     .map(arrangement => model.cost(study.site, arrangement))
     .min()
   for wanted in goals_for(study, seed) {
-    verdict = expect_truthful_on_cost(study, valid, wanted, 1_000_000_000)
+    verdict = expect_truthful_on_cost(study, valid, wanted, ample_effort)
     expect verdict is :fits(Offer { is_best: true, .. }) | :no_room(_) | :over_budget(_)
     if verdict is :over_budget(needed) { expect needed == least_cost }
   }
@@ -184,15 +188,15 @@ test "a search by cost that's cut short never says more than it knows" (seed: u6
   var rng = random.new(seed)
   for wanted in goals_for(study, seed) {
     for work in [0, 10_000, 30_000, 100_000, 300_000] {
-      _ = expect_truthful_on_cost(study, valid, wanted, work + rng.below(work + 1))
+      _ = expect_truthful_on_cost(study, valid, wanted, one_round(work + rng.below(work + 1)))
     }
   }
 }
 
 test "an ample budget is settled on a medium mast, at the load that no budget gives" (seed: u64) {
   study = model.with_costs(model.with_limit(model.medium_study(seed), 1_000_000), seed)
-  :fits(lightest) = decide(study, 1_000_000_000) else return
-  expect decide_for(study, :within(1_000_000_000_000), 1_000_000_000) is :fits(offer)
+  :fits(lightest) = decide(study, ample_effort) else return
+  expect decide_for(study, :within(1_000_000_000_000), ample_effort) is :fits(offer)
     and offer.is_best
     and study.worst_load(offer.arrangement) == study.worst_load(lightest.arrangement)
     and model.cost(study.site, offer.arrangement) <= model.cost(study.site, lightest.arrangement)
@@ -207,13 +211,13 @@ test "the top of a full face is cleared the cheaper way, whatever the costs and 
   south = move_costs[move_costs.size - 1]
   least = min(south, move_costs.sum() - south)
   for wanted in [Goal.cheapest, Goal.within(least)] {
-    expect decide_for(study, wanted, 1_000_000_000) is :fits(offer)
+    expect decide_for(study, wanted, ample_effort) is :fits(offer)
       and offer.is_best
       and model.cost(study.site, offer.arrangement) == least
   }
 
   if least > 0 {
-    expect decide_for(study, :within(least - 1), 1_000_000_000) == :over_budget(least)
+    expect decide_for(study, :within(least - 1), ample_effort) == :over_budget(least)
   }
 }
 
@@ -226,7 +230,7 @@ test "however short the search, the verdict is as good as an arrangement that's 
   for wanted in goals_for(study, seed) + [Goal.lightest, Goal.within(cost)] {
     is_over_limit = load > study.site.load_limit
     is_over_budget = wanted is :within(budget) and cost > budget
-    match decide_for(study, wanted, rng.below(2) * rng.below(100_000), known) {
+    match decide_for(study, wanted, one_round(rng.below(2) * rng.below(100_000)), known) {
       :fits(offer) => {
         if is_over_limit or is_over_budget { continue }
         expect rank(study, wanted, offer.arrangement) <= rank(study, wanted, known)
@@ -253,15 +257,15 @@ fn quality_of(study: Study, verdict: Verdict) -> (Int, Int)? {
 test "a greater effort never gives a worse answer" (seed: u64) {
   drawn = model.large_study(seed)
   var rng = random.new(seed)
-  work = rng.between(50_000, 500_000)
+  work_per_round = rng.between(50_000, 500_000)
 
   // A limit that a short search only just meets is the easiest one to miss.
   roomy = model.with_limit(drawn, 1_000_000)
-  (load, _) = quality_of(roomy, decide(roomy, 4 * work)) else (0, 0)
+  (load, _) = quality_of(roomy, decide(roomy, Effort { rounds: 4, work_per_round })) else (0, 0)
   for study in [roomy, model.with_limit(drawn, load), model.with_limit(drawn, load * 9 / 10)] {
-    var lesser = decide(study, work)
-    for effort in 2..=12 {
-      greater = decide(study, effort * work)
+    var lesser = decide(study, one_round(work_per_round))
+    for rounds in 2..=12 {
+      greater = decide(study, Effort { rounds, work_per_round })
       if lesser is :fits(_) { expect greater is :fits(_) }
       if lesser is :no_room(_) { expect greater is :no_room(_) }
       if quality_of(study, lesser) is some(was) {
