@@ -101,6 +101,8 @@ It's **proved** that:
 - **The old rule never does better.** If its arrangement breaks no rule, and is within any budget,
   there is room at any effort, and the offer is no heavier, or with `--cheapest` no dearer. If it
   breaks only the limit, the report gives room or a needed limit that's no more than its load.
+- **A greater effort loses nothing.** With neither `--cheapest` nor `--budget`, it finds room whenever
+  a lesser one does, and its offer is no heavier. With either option, it may offer a worse one.
 - **The limit or budget that would be needed is enough.** The limit is the worst load of an
   arrangement that keeps the placement rules, and `--kn` rounds it up. The budget is the cost of one
   that also keeps the site's limit. Neither is proved to be the least that would do: even after

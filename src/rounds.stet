@@ -20,15 +20,18 @@ pub fn search(study: Study, effort: Effort) -> Findings {
     if result.best is some(best) { score.scores_give_the_order(study, best, rival) }
   }
 
+  claim findings_after(study, effort) == result
+
   problem = Problem(study)
   var run = Run(problem)
-  for _ in 0..effort.rounds {
+  for done in 0..effort.rounds {
     invariant run.is_sound() and run.searcher.problem == problem
+    invariant identical(after_rounds(study, done, effort.work_per_round), some(run))
 
     run.advance(effort.work_per_round)
   }
 
-  Findings { best: run.searcher.best, is_complete: run.is_complete() }
+  run.findings()
 }
 
 // The passes of `lighten`, each of which goes on in the next round from where it stopped.
@@ -62,7 +65,12 @@ fn Run.new(problem: Problem) -> Run {
   }
 }
 
-fn Run.is_complete(self) -> Bool { @without_limit.is_exhausted or @within_limit.is_exhausted }
+fn Run.findings(self) -> Findings {
+  Findings {
+    best: @searcher.best,
+    is_complete: @without_limit.is_exhausted or @within_limit.is_exhausted,
+  }
+}
 
 // Once room is ruled out, the search still goes on lowering the limit that would be needed.
 fn Run.is_over(self) -> Bool {
@@ -138,6 +146,7 @@ spec fn Run.is_sound(self) -> Bool {
   study = @searcher.problem.study
   @searcher.aim is :lighter
     and @searcher.budget is none
+    and (if @searcher.best is some(best) { @searcher.cutoff <= score_of(study, best) })
     and @empty.is_sound(study)
     and @empty.can_become_any(study.site)
     and @without_moves.descent.is_sound(study)

@@ -1,5 +1,5 @@
 // Looks for the arrangement with the least load, and then the fewest moves, by branch and bound.
-part rounds
+part rounds, proofs/rounds
 
 import random
 import ./assignment { Assignment }
@@ -152,7 +152,9 @@ spec fn Searcher.follows(self, was: Searcher) -> Bool {
   @problem == was.problem
     and @aim == was.aim
     and if @aim is :lighter {
-      @budget == was.budget and @cutoff <= was.cutoff
+      @budget == was.budget
+        and (@best == was.best and @cutoff <= was.cutoff
+          or @best is some(best) and @cutoff <= score_of(@problem.study, best) < was.cutoff)
     } else {
       @cutoff == was.cutoff
         and (@best == was.best and @budget == was.budget

@@ -71,7 +71,13 @@ pub fn decide(study: Study, effort: Effort, known: Arrangement? = none) -> Verdi
         and not (known is some(rival) and Goal.lightest.admits(study, rival)))
   }
 
+  // An offer is the better of what the search finds and what's known.
   claim if known is some(rival) { result.is_as_good_as(study, :lightest, rival) }
+  claim search.findings_after(study, effort) is some(found)
+    and (if found.best is some(best) { result.is_as_good_as(study, :lightest, best) })
+    and if result is :fits(offer) {
+      offer.arrangement == found.best or offer.arrangement == known
+    }
 
   // If it's called the best, none is lighter, and none that's as light has fewer moves.
   claim if result is :fits(offer) and offer.is_best {
@@ -108,6 +114,23 @@ pub fn decide(study: Study, effort: Effort, known: Arrangement? = none) -> Verdi
   }
 
   if findings.is_complete { :no_room(lightest) } else { :undecided(lightest) }
+}
+
+// A greater effort finds room whenever a lesser one does, and its offer is no heavier.
+pub proof fn more_effort_loses_nothing(
+  study: Study,
+  known: Arrangement?,
+  lesser: Effort,
+  greater: Effort,
+) {
+  require greater.covers(lesser)
+  claim if decide(study, lesser, known) returns :fits(first) {
+    if decide(study, greater, known) returns verdict {
+      verdict is :fits(second) and is_as_good(study, second.arrangement, first.arrangement)
+    }
+  }
+
+  search.more_rounds_find_no_worse(study, lesser, greater)
 }
 
 // Whether there's room is asked first, without regard to cost. So a mast that has none gets the
