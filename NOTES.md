@@ -1,12 +1,7 @@
 # Notes
 
 ## Open questions for the owner
-1. With `--kn`, should the limit that "would be needed" be rounded up? It is, and not to the nearest
-   tenth like a load, because of rule 9: 182045 N·m is shown as 182.1, since 182.0 isn't enough.
-2. With `--kn`, how should the site's own limit be rounded? It's rounded like a load, except that
-   "There is no room" rounds it down where it would otherwise match the limit that's needed.
-
-Also, **legacy/mast_calc.py is still a stand-in,** written from the spec's description, and its
+**legacy/mast_calc.py is still a stand-in,** written from the spec's description, and its
 formula is a guess. Put the real module in its place before relying on a load. The search needs a
 mast's load to be the sum of its antennas' loads, so a module in which antennas shelter each other
 wouldn't fit.
@@ -82,3 +77,5 @@ wouldn't fit.
   load is rounded to the nearest tenth, and a half goes up.
 - How far a load is over the limit is worked out in N·m, and then rounded like a load, but is never
   shown as less than 0.1 kN·m. So a load can look equal to the limit and still be over it.
+- With `--kn`, the site's own limit is rounded like a load, except that "There is no room" rounds it
+  down where it would otherwise match the limit that's needed.

@@ -11,6 +11,9 @@ from its guessed formula: 0.735 × speed² × area across the wind × height, ro
 To use the real module, put it there, and adapt the two calls in src/legacy.py. NOTES.md has the
 finer rules.
 
+**Only the listed winds are checked, and a wind between them can be worse.** The search may make room
+by turning an antenna edge-on to the winds that it's given, so list winds from all round the mast.
+
 ## Running it
 Building needs Python 3.11 or later and a C compiler. Keep main.foreign/ beside the program.
 
