@@ -53,7 +53,6 @@ pub fn Descent.branch_out(edit self, problem: Problem, take partial: Partial, cu
   branches = partial.branches(problem, cutoff)
   parent = Frozen.of(partial)
   for left, branch in reverse branches {
-    invariant @is_sound(study)
     invariant every rival: Arrangement {
       if (old self).can_reach(study, rival)
           or parent.can_become(study.site, rival)

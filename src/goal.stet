@@ -194,6 +194,5 @@ proof fn as_few_moves_as_today_are_free(site: Site, arrangement: [Size?], today:
   if site.is_today(today) and move_count(site, arrangement) <= move_count(site, today) {
     prove move_count(site, today) == 0
     prove every antenna in 0..site.antennas.size { not costs.is_move(site, arrangement, antenna) }
-    unfold costs.moving_cost(site, costs.moves_in(site, arrangement))
   }
 }

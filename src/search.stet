@@ -433,7 +433,6 @@ fn Searcher.resume(edit self, edit descent: Descent, stop_at: Int) -> Bool {
   claim if (old descent).is_placed() { result }
 
   loop {
-    invariant @follows(old self) and descent.is_sound(study)
     invariant if (old descent).is_placed() { descent.is_placed() }
     invariant every rival: Arrangement {
       if (old descent).can_reach(study, rival) and @wants(rival) { descent.can_reach(study, rival) }
