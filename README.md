@@ -103,7 +103,7 @@ It's **proved** that:
   moves. That holds with any option, and with `--cheapest` the offer costs nothing.
 - **The old rule never does better.** If its arrangement breaks no rule, and is within any budget,
   there is room at any effort, and the offer is no heavier, or with `--cheapest` no dearer. If it
-  breaks only the limit, the report gives room or a needed limit that's no more than its load.
+  breaks only the limit, it counts as found, and no greater limit than its load is said to be needed.
 - **A greater effort loses nothing.** With neither `--cheapest` nor `--budget`, it finds room whenever
   a lesser one does, and its offer is no heavier. With either option, it may offer a worse one.
 - **The limit or budget that would be needed is enough.** The limit is the worst load of an
@@ -125,12 +125,17 @@ It's **proved** that:
   breaks none and is within the limit.
 
 These are **only tested**:
+- That no site makes the program crash. Tests draw masts that are filled from the top, with costs,
+  loads and limits of every size, and put the greatest load on a thousand antennas. Memory can still
+  run out, since it grows with the antennas times the mounts times the winds, and with the effort on a
+  mast of many hundreds.
 - That the search gets to an answer. One that always stopped early would meet the proofs. Tests have
   it settle generated masts of up to ten antennas, and full ones whose antennas are about equally
   long, and place masts of 40 and 200. A nearly full mast of 20 or more, with antennas of many
   lengths, can stay "Undecided" even at ten times the default effort. At the default, so can a
-  half-empty mast of 250 on which the old rule breaks a rule, or one of eight identical antennas whose limit is just below the best load
-  found. A greater effort usually helps.
+  mast of eight identical antennas whose limit is just below the best load found. On a half-empty mast
+  of 250 new antennas, the default effort finds nothing itself, and can offer only the old rule's
+  arrangement, if that breaks no rule. A greater effort usually helps.
 - That the searches by cost get to an answer. Tests have them settle generated masts of up to ten
   antennas, and masts of 60 where three new ones fit after two moves. With many more moves than that,
   on a mast of 40 or more, they often stop early, and the offer can then be well short of the best.

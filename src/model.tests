@@ -262,8 +262,8 @@ pub fn cost(site: Site, arrangement: Arrangement) -> Int {
   total
 }
 
-// Shares the antennas among three listed tenants and an unlisted one. The costs are often tiny, to
-// make ties and free moves, and sometimes as great as they may be.
+// Shares the antennas among three tenants and one whose outage is free. The costs are often tiny,
+// to make ties and free moves, and sometimes as great as they may be.
 pub fn with_costs(study: Study, seed: u64) -> Study {
   var rng = random.new(~seed), site = copy study.site
   most = [1, 3, 1000, 1_000_000_000][rng.below(4)]

@@ -95,6 +95,7 @@ fn Run.advance(edit self, work: Size) {
   )
   if @without_limit.is_exhausted { return }
 
+  // Regrouping gets two thirds of what those two passes have left, and the last pass the remainder.
   rest = @searcher.work_left + @regrouping.work_done + @within_limit.work_done
   allowance = min(rest * 2 / 3 - @regrouping.work_done, @searcher.work_left)
   @searcher.regroup(edit @regrouping, @empty, allowance)
