@@ -8,8 +8,9 @@ moves, for an engineer to review.
 
 **The old Python module wasn't supplied, so legacy/mast_calc.py is a stand-in.** Every load comes
 from its guessed formula: 0.735 × speed² × area across the wind × height, rounded up for each antenna.
-To use the real module, put it there, and adapt the two calls in src/legacy.py. NOTES.md has the
-finer rules.
+Before you rely on a load, put the real module there, and adapt the two calls in src/legacy.py. The
+search needs a mast's load to be the sum of its antennas' loads, so a module in which antennas shelter
+each other wouldn't fit.
 
 **Only the listed winds are checked, and a wind between them can be worse.** The search may make room
 by turning an antenna edge-on to the winds that it's given, so list winds from all round the mast.
@@ -60,7 +61,7 @@ field that isn't listed here is refused.
 
 | Field | Meaning |
 |-|-|
-| `load_limit_nm` | The most leverage that the antennas may put on the base, in whole newton metres (up to 10¹²). |
+| `load_limit_nm` | The most leverage that the antennas may put on the base, in whole newton metres (up to 10¹²). The bare mast doesn't count. |
 | `winds` | At least one, each with `from_deg` and `speed_ms` (to a hundredth, up to 150). |
 | `faces` | Each has a `name`, the `bearing_deg` that its antennas point to, and `mounts_m`, the heights of its mounts (up to 1000). No two faces may have the same bearing, whatever their mounts. |
 | `antennas` | Each has a `name`, a `tenant`, a `lowest_height_m`, and its upright `length_m`, `width_m` and `depth_m` (up to 30). |
@@ -72,7 +73,8 @@ field that isn't listed here is refused.
 | `separations` | Optional. Each is `between` two antennas, whose heights have to differ by `distance_m` or more, on any faces. |
 
 An antenna is centred on its mount, and two on the same face may not overlap. Costs are whole numbers
-from 0 to 1000000000, and [examples/ipe.json](examples/ipe.json) has some.
+from 0 to 1000000000, and [examples/ipe.json](examples/ipe.json) has some. [NOTES.md](NOTES.md) has the
+finer rules.
 
 ## What's proved, and what isn't
 The proofs hold for a mast of any size and any `--effort`. They're about runs that finish, and don't

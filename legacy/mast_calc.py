@@ -1,6 +1,6 @@
 """Simplified wind leverage, and placement on the highest free mount.
 
-This is a stand-in for the owner's old module, which didn't come with the spec (see NOTES.md).
+This is a stand-in for the owner's old module, which didn't come with the spec (see README.md).
 Lengths are in metres, speeds in metres per second, and bearings in degrees clockwise from north.
 """
 import math
