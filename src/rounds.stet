@@ -1,38 +1,5 @@
-// The search by load alone, which runs in rounds. A round doesn't know how many more there will be,
-// so a greater effort does all that a lesser one does, and then goes on.
+// The passes of a search for the least load, and each one's share of a round's work.
 part of search
-
-// The search counts its work instead of timing it, so that a site always gets the same answer.
-pub data Effort { rounds: Size, work_per_round: Size }
-
-pub fn Effort.work(self) -> Size { @rounds * @work_per_round }
-
-pub fn search(study: Study, effort: Effort) -> Findings {
-  claim if result.best is some(best) { rules.keeps_rules(study.site, best) }
-  claim every rival: Arrangement {
-    if (result.is_complete or study.site.is_today(rival))
-        and rules.keeps_rules(study.site, rival)
-        and is_within_limit(study, rival) {
-      result.best is some(best) and is_as_good(study, best, rival)
-    }
-  } by {
-    score.scores_show_an_overload(study, rival)
-    if result.best is some(best) { score.scores_give_the_order(study, best, rival) }
-  }
-
-  claim findings_after(study, effort) == result
-
-  problem = Problem(study)
-  var run = Run(problem)
-  for done in 0..effort.rounds {
-    invariant run.is_sound() and run.searcher.problem == problem
-    invariant identical(after_rounds(study, done, effort.work_per_round), some(run))
-
-    run.advance(effort.work_per_round)
-  }
-
-  run.findings()
-}
 
 // The passes of `lighten`, each of which goes on in the next round from where it stopped.
 type Run {
@@ -100,6 +67,41 @@ fn Run.advance(edit self, work: Size) {
   allowance = min(rest * 2 / 3 - @regrouping.work_done, @searcher.work_left)
   @searcher.regroup(edit @regrouping, @empty, allowance)
   @searcher.continue_within_limit(edit @within_limit)
+}
+
+// On a very large site, placing each antenna once takes more than the first pass's usual share.
+fn first_pass_share(problem: Problem, empty: Partial, work: Int) -> Int {
+  one_descent = problem.study.site.antennas.size * empty.work(problem) / 2
+  max(work / 4, one_descent)
+}
+
+// Leaves each antenna where it is today, if the rules allow that.
+fn unmoved(problem: Problem, empty: Partial) -> Partial {
+  spec site = problem.study.site
+  proved require empty.is_sound(problem.study) and empty.can_become_any(site)
+  claim result.is_sound(problem.study)
+  claim every today: Arrangement {
+    if site.is_today(today) and rules.keeps_rules(site, today) {
+      result.can_become(site, today) and result.is_placed()
+    }
+  }
+
+  var rest = copy empty
+  for antenna, place in problem.study.site.today() {
+    invariant rest.is_sound(problem.study)
+    invariant every today: Arrangement {
+      if site.is_today(today) and rules.keeps_rules(site, today) {
+        rest.can_become(site, today)
+          and every earlier in 0..antenna { rest.arrangement[earlier] is not none }
+      }
+    }
+
+    if place is some(mount) and rest.may_place(antenna, mount) {
+      rest.place(problem, antenna, mount)
+    }
+  }
+
+  rest
 }
 
 fn Searcher.continue_pass(edit self, edit pass: Pass, allowance: Int) {
