@@ -4,16 +4,9 @@ part of search
 
 const largest_group = 14
 const groups_without_gain = 1000
+const branchings_per_group = 200  // A group that takes more work than this is given up.
 
-fn Searcher.improve(edit self, empty: Partial, allowance: Int) {
-  proved require empty.is_sound(@problem.study) and empty.can_become_any(@problem.study.site)
-  claim @follows(old self)
-
-  var regrouping = Regrouping()
-  @regroup(edit regrouping, empty, allowance)
-}
-
-// How far `improve` has got. `misses` counts the groups since the last one that gained anything.
+// How far regrouping has got. `misses` counts the groups since the last one that gained anything.
 type Regrouping { rng: random.Rng, misses: Int = 0, work_done: Int = 0 }
 
 fn Regrouping.new() -> Regrouping { Regrouping { rng: random.new(1) } }
@@ -37,7 +30,7 @@ fn Searcher.regroup(edit self, edit regrouping: Regrouping, empty: Partial, allo
 
     @tune(edit rest)
     before = (@cutoff, @budget)
-    _ = @explore(rest, 200 * rest.work(@problem))
+    _ = @explore(rest, branchings_per_group * rest.work(@problem))
     regrouping.misses = if (@cutoff, @budget) != before { 0 } else { regrouping.misses + 1 }
   }
 

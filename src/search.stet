@@ -47,9 +47,9 @@ pub fn search(study: Study, effort: Effort) -> Findings {
   claim findings_after(study, effort) == result
 
   problem = Problem(study)
-  var run = Run(problem)
+  var run = Run.without_budget(problem)
   for done in 0..effort.rounds {
-    invariant run.is_sound() and run.searcher.problem == problem
+    invariant run.is_sound() and run.searcher.problem == problem and run.searcher.budget is none
     invariant identical(after_rounds(study, done, effort.work_per_round), some(run))
 
     run.advance(effort.work_per_round)

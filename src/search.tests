@@ -13,13 +13,24 @@ test "the search finds the least load, and then the fewest moves" (seed: u64) {
   if findings.best is some(best) { expect valid.has(best) }
 }
 
+// With no budget, a pass is the depth-first search that `search` uses. With one, it settles which
+// antennas move first, as in the searches by cost. Every arrangement is within this one.
+fn no_budget_or_ample() -> Int? { each(none, some(1_000_000_000_000)) }
+
 test "placing groups afresh takes the worst arrangement of a small site to the best" (seed: u64) {
   study = model.small_study(seed)
   valid = model.every_arrangement(study.site)
   worst = valid.max_by(arrangement => model.load_and_moves(study, arrangement)) else return
   problem = Problem(study)
-  var searcher = Searcher { problem, work_left: ample_work, best: worst }
-  searcher.improve(Partial(problem), 1_000_000)
+  var searcher = Searcher {
+    problem,
+    work_left: ample_work,
+    best: worst,
+    budget: no_budget_or_ample(),
+  }
+
+  var regrouping = Regrouping()
+  searcher.regroup(edit regrouping, Partial(problem), 1_000_000)
 
   improved = searcher.best else panic("it began with one")
   expect valid.has(improved)
@@ -32,11 +43,14 @@ test "the last pass finds an arrangement that's exactly at the limit, and none a
   drawn = model.small_study(seed)
   valid = model.every_arrangement(drawn.site)
   least = valid.map(arrangement => model.load_and_moves(drawn, arrangement)).min() else return
+  budget = no_budget_or_ample()
   for load_limit in max(least.0 - 1, 0)..=least.0 {
     study = model.with_limit(drawn, load_limit)
     problem = Problem(study)
-    var searcher = Searcher { problem, work_left: ample_work }
-    expect searcher.explore_within_limit(Partial(problem))
+    var searcher = Searcher { problem, work_left: ample_work, budget }
+    var pass = Pass(searcher, Partial(problem))
+    searcher.continue_within_limit(edit pass)
+    expect pass.is_exhausted
     expect searcher.best.map(best => model.load_and_moves(study, best))
       == if load_limit == least.0 { least } else { none }
   }

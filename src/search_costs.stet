@@ -5,8 +5,8 @@ part of search
 // antennas move before asking where to, unless the load alone rules out nearly everything.
 pub type Branching = by_moves | by_mounts
 
-// Like `search`, among the arrangements that cost no more than the budget. It improves on `start`,
-// which has to be one of those.
+// Like one round of `search`, among the arrangements that cost no more than the budget. It improves
+// on `start`, which has to be one of those.
 pub fn lightest_within(
   problem: Problem,
   budget: Int,
@@ -27,12 +27,17 @@ pub fn lightest_within(
         and cost_of(study.site, rival) <= budget {
       result.best is some(best) and is_as_good(study, best, rival)
     }
+  } by {
+    // A cutoff at the limit shuts out nothing that's within it.
+    score.scores_show_an_overload(study, rival)
+    if result.best is some(best) { score.scores_give_the_order(study, best, rival) }
   }
 
-  var searcher = Searcher { problem, branching, work_left: work, budget }
+  var searcher = Searcher { problem, branching, work_left: 0, budget }
   if start is some(known) { searcher.consider(known, problem.score(known)) }
-  is_complete = searcher.lighten(Partial(problem), work)
-  Findings { best: searcher.best, is_complete }
+  var run = Run(searcher, Partial(problem))
+  run.advance(work)
+  run.findings()
 }
 
 // Looks for the least cost among the arrangements whose load is `load_limit` or less, without
@@ -76,32 +81,9 @@ pub fn cheapest_within(
   Findings { best: searcher.best, is_complete }
 }
 
-fn Searcher.lighten(edit self, empty: Partial, work: Size) -> Bool {
-  spec study = (old @problem).study
-  proved require @aim is :lighter and empty.is_sound(study) and empty.can_become_any(study.site)
-  claim @follows(old self)
-  claim every rival: Arrangement {
-    if (result or study.site.is_today(rival) or score_of(study, rival) >= old @cutoff)
-        and rules.keeps_rules(study.site, rival)
-        and is_within_limit(study, rival)
-        and @can_afford(rival) {
-      @best is some(best) and is_as_good(study, best, rival)
-    }
-  } by {
-    // A cutoff at the limit shuts out nothing that's within it.
-    score.scores_show_an_overload(study, rival)
-    if @best is some(best) { score.scores_give_the_order(study, best, rival) }
-  }
-
-  @explore_without_moves(empty, work / 20)
-
-  // The limit is ignored at first, since an arrangement that's too heavy can still be improved.
-  if @explore(empty, min(first_pass_share(@problem, empty, work), @work_left)) { return true }
-
-  @improve(empty, @work_left * 2 / 3)
-  @explore_within_limit(empty)
-}
-
+// Returns true if nothing cheaper is left. This can't be a `Run`, though two of its passes have the
+// same shares. Its cutoff is the load limit from the start, so no pass ignores the limit, and its
+// budget falls with each find, so each pass starts over with what that rules out.
 fn Searcher.cheapen(edit self, empty: Partial, work: Size) -> Bool {
   spec study = (old @problem).study
   proved require @aim is :cheaper and empty.is_sound(study) and empty.can_become_any(study.site)
@@ -112,13 +94,21 @@ fn Searcher.cheapen(edit self, empty: Partial, work: Size) -> Bool {
     }
   }
 
-  @explore_without_moves(empty, work / 20)
-  if @branching is :by_moves { @try_small_budgets(empty, @work_left * 3 / 4) }
-  if @explore(empty, @work_left / 3) { return true }
+  _ = @explore(unmoved(@problem, empty), share_without_moves(work))
+  if @branching is :by_moves {
+    @try_small_budgets(empty, share_for_small_budgets(@work_left))
+  }
 
-  @improve(empty, @work_left * 2 / 3)
+  if @explore(empty, share_before_regrouping(@work_left)) { return true }
+
+  var regrouping = Regrouping()
+  @regroup(edit regrouping, empty, share_for_regrouping(@work_left))
   @explore(empty, @work_left)
 }
+
+// Each of these is a share of what the earlier passes have left.
+fn share_for_small_budgets(rest: Int) -> Int { rest * 3 / 4 }
+fn share_before_regrouping(rest: Int) -> Int { rest / 3 }
 
 // A small budget leaves few ways to choose the moves, so a cheap arrangement is found sooner by
 // doubling a budget than by lowering one.
@@ -140,30 +130,6 @@ fn Searcher.try_small_budgets(edit self, empty: Partial, allowance: Int) {
     @budget = budget
     trial *= 2
   }
-}
-
-// Places the other antennas around those that can stay where they are today. A search that's cut
-// short may never come to these arrangements by itself.
-fn Searcher.explore_without_moves(edit self, empty: Partial, allowance: Int) {
-  proved require empty.is_sound(@problem.study) and empty.can_become_any(@problem.study.site)
-  claim @follows(old self)
-  claim every today: Arrangement {
-    if @problem.study.site.is_today(today) and rules.keeps_rules(@problem.study.site, today) {
-      not @wants(today)
-    }
-  }
-
-  _ = @explore(unmoved(@problem, empty), allowance)
-}
-
-// Spends the remaining work on arrangements within the load limit, which can rule out a lot more.
-fn Searcher.explore_within_limit(edit self, start: Partial) -> Bool {
-  proved require @aim is :lighter and start.is_sound(@problem.study)
-  claim @follows(old self)
-  claim if result { @has_exhausted(start) }
-
-  @cutoff = min(@cutoff, @problem.overload)
-  @explore(start, @work_left)
 }
 
 // Settles which antennas move, and leaves it to `descend` to say where to. There are far fewer ways

@@ -4,7 +4,7 @@ part of search
 // A proof can call code that may not return only through a function whose result is optional.
 fn problem_for(study: Study) -> Problem? { Problem(study) }
 
-fn started(problem: Problem) -> Run? { Run(problem) }
+fn started(problem: Problem) -> Run? { Run.without_budget(problem) }
 
 fn advanced(run: Run, work: Size) -> Run? {
   proved require run.is_sound()
