@@ -20,13 +20,13 @@ pub fn cheapest(
 ) -> Findings {
   spec study = problem.study
   proved require load_limit <= study.site.load_limit
-  proved require if start is some(known) { rules.keeps_rules(study.site, known) }
+  proved require if start is some(initial) { rules.keeps_rules(study.site, initial) }
   claim if result.best is some(best) {
     rules.keeps_rules(study.site, best) and worst_leverage(study, best) <= load_limit
   }
 
-  claim if start is some(known) and worst_leverage(study, known) <= load_limit {
-    result.best is some(best) and cost_of(study.site, best) <= cost_of(study.site, known)
+  claim if start is some(initial) and worst_leverage(study, initial) <= load_limit {
+    result.best is some(best) and cost_of(study.site, best) <= cost_of(study.site, initial)
   }
 
   claim every rival: Arrangement {
@@ -39,10 +39,13 @@ pub fn cheapest(
 
   by_cost = search.cheapest_within(problem, load_limit, start, work, branching)
   found = by_cost.best else return by_cost
-  by_load =
-    search.lightest_within(problem, costs.of(problem.study.site, found), found, work / 3, branching)
+  cost = costs.of(problem.study.site, found)
+  by_load = search.lightest_within(problem, cost, found, share_for_ties(work), branching)
   Findings { best: by_load.best, is_complete: by_cost.is_complete and by_load.is_complete }
 }
+
+// Once the cost is settled, only the arrangements that tie on it are left to search.
+fn share_for_ties(work: Size) -> Size { work / 3 }
 
 // Looks for the lightest arrangement within the budget. Ties go to the cheapest, and then the
 // fewest moves. It improves on `start`, whose best has to be within the budget, and which is
@@ -51,10 +54,10 @@ pub fn cheapest(
 pub fn within(problem: Problem, budget: Budget, take start: Findings, work: Size) -> Findings {
   spec study = problem.study
   spec wanted = Goal.within(budget)
-  proved require if start.best is some(known) { wanted.admits(study, known) }
+  proved require if start.best is some(initial) { wanted.admits(study, initial) }
   proved require every rival: Arrangement {
     if start.is_complete and wanted.admits(study, rival) {
-      start.best is some(known) and is_as_good(study, known, rival)
+      start.best is some(initial) and is_as_good(study, initial, rival)
     }
   }
 
@@ -95,23 +98,22 @@ pub fn within(problem: Problem, budget: Budget, take start: Findings, work: Size
   by_load
 }
 
-// A search that's cut short can miss an arrangement that's already known, such as the old rule's.
-// This puts that one in place of the search's best, if it keeps the rules and is better.
-pub fn Goal.with_known(
+// Puts the fallback in place of a search's best, if it's a candidate and ranks before it.
+pub fn Goal.or_fallback(
   self,
   study: Study,
   take findings: Findings,
-  known: Arrangement?,
+  fallback: Arrangement?,
 ) -> Findings {
-  proved require if findings.best is some(best) { @ranks(study, best) }
+  proved require if findings.best is some(best) { @is_candidate(study, best) }
   claim result.is_complete == (old findings).is_complete
-  claim result.best == (old findings).best or result.best == known
-  claim if result.best is some(best) { @ranks(study, best) }
+  claim result.best == (old findings).best or result.best == fallback
+  claim if result.best is some(best) { @is_candidate(study, best) }
   claim if (old findings).best is some(found) {
     result.best is some(best) and @is_as_well_met(study, best, found)
   }
 
-  claim if known is some(rival) and @ranks(study, rival) {
+  claim if fallback is some(rival) and @is_candidate(study, rival) {
     result.best is some(best) and @is_as_well_met(study, best, rival)
   }
 
@@ -129,7 +131,7 @@ pub fn Goal.with_known(
     }
   }
 
-  rival = known else return findings
+  rival = fallback else return findings
   site = study.site
   if not site.can_hold(rival) { return findings }
   if findings.best is some(best) and @rank(study, best) <= @rank(study, rival) { return findings }
@@ -144,7 +146,7 @@ pub fn Goal.with_known(
   findings
 }
 
-// The least is the best.
+// An arrangement's place in the goal's order. The least is the best.
 fn Goal.rank(self, study: Study, arrangement: Arrangement) -> (Int, Int, Int) {
   load = study.worst_load(arrangement)
   cost = costs.of(study.site, arrangement)
@@ -159,7 +161,7 @@ fn Goal.rank(self, study: Study, arrangement: Arrangement) -> (Int, Int, Int) {
 // The rest is for the claims.
 
 // The arrangement could be a search's best. Only the search for the cheapest keeps to the limit.
-pub spec fn Goal.ranks(self, study: Study, arrangement: [Size?]) -> Bool {
+pub spec fn Goal.is_candidate(self, study: Study, arrangement: [Size?]) -> Bool {
   rules.keeps_rules(study.site, arrangement) and match self {
     :lightest => true
     :cheapest => is_within_limit(study, arrangement)

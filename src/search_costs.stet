@@ -15,7 +15,7 @@ pub fn lightest_within(
   branching: Branching = :by_moves,
 ) -> Findings {
   spec study = problem.study
-  proved require if start is some(known) { rules.keeps_rules(study.site, known) }
+  proved require if start is some(initial) { rules.keeps_rules(study.site, initial) }
   claim if result.best is some(best) {
     rules.keeps_rules(study.site, best) and cost_of(study.site, best) <= budget
   }
@@ -34,7 +34,7 @@ pub fn lightest_within(
   }
 
   var searcher = Searcher { problem, branching, work_left: 0, budget }
-  if start is some(known) { searcher.consider(known, problem.score(known)) }
+  if start is some(initial) { searcher.consider(initial, problem.score(initial)) }
   var run = Run(searcher, Partial(problem))
   run.advance(work)
   run.findings()
@@ -50,7 +50,7 @@ pub fn cheapest_within(
   branching: Branching = :by_moves,
 ) -> Findings {
   spec study = problem.study
-  proved require if start is some(known) { rules.keeps_rules(study.site, known) }
+  proved require if start is some(initial) { rules.keeps_rules(study.site, initial) }
   claim if result.best is some(best) {
     rules.keeps_rules(study.site, best) and worst_leverage(study, best) <= load_limit
   }
@@ -72,7 +72,7 @@ pub fn cheapest_within(
     cutoff: least_score(site, load_limit + 1),
   }
 
-  if start is some(known) { searcher.consider(known, problem.score(known)) }
+  if start is some(initial) { searcher.consider(initial, problem.score(initial)) }
   is_complete = searcher.cheapen(Partial(problem), work)
   prove every rival: Arrangement {
     (score_of(study, rival) < searcher.cutoff) == (worst_leverage(study, rival) <= load_limit)

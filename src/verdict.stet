@@ -1,4 +1,13 @@
 // Decides what to tell the owner. The search only proposes, and its answer is checked here.
+//
+// It takes up to three steps, each of which starts from the verdict of the one before:
+// 1. `decide` asks whether there's room, without regard to cost.
+// 2. With a budget, `afford_room` asks whether any of that room is within it.
+// 3. With a budget or `--cheapest`, that goal has its own search, and `revised` has the last word.
+//
+// The `fallback` is the old rule's arrangement, which may break any rule. A search that's cut short
+// can miss it, so each step compares it with what was found. That comes after the step's search, so
+// that it can't steer a search that would have done as well without it.
 import ./costs { cost_of }
 import ./goal { Goal }
 import ./partial { Problem }
@@ -43,8 +52,8 @@ pub spec fn Verdict.is_as_good_as(self, study: Study, wanted: Goal, rival: [Size
   }
 }
 
-// `known` is an arrangement to fall back on. It may break any rule.
-pub fn decide(study: Study, effort: Effort, known: Arrangement? = none) -> Verdict {
+// Says whether there's room, and offers the lightest arrangement.
+pub fn decide(study: Study, effort: Effort, fallback: Arrangement? = none) -> Verdict {
   claim if result is :fits(offer) {
     rules.keeps_rules(study.site, offer.arrangement) and is_within_limit(study, offer.arrangement)
   }
@@ -68,15 +77,15 @@ pub fn decide(study: Study, effort: Effort, known: Arrangement? = none) -> Verdi
     (result is :undecided(_))
       == (not found.is_complete
         and not (found.best is some(best) and is_within_limit(study, best))
-        and not (known is some(rival) and Goal.lightest.admits(study, rival)))
+        and not (fallback is some(rival) and Goal.lightest.admits(study, rival)))
   }
 
-  // An offer is the better of what the search finds and what's known.
-  claim if known is some(rival) { result.is_as_good_as(study, :lightest, rival) }
+  // An offer is the better of what the search finds and the fallback.
+  claim if fallback is some(rival) { result.is_as_good_as(study, :lightest, rival) }
   claim search.findings_after(study, effort) is some(found)
     and (if found.best is some(best) { result.is_as_good_as(study, :lightest, best) })
     and if result is :fits(offer) {
-      offer.arrangement == found.best or offer.arrangement == known
+      offer.arrangement == found.best or offer.arrangement == fallback
     }
 
   // If it's called the best, none is lighter, and none that's as light has fewer moves.
@@ -103,10 +112,8 @@ pub fn decide(study: Study, effort: Effort, known: Arrangement? = none) -> Verdi
     }
   }
 
-  findings = Goal.lightest.with_known(study, search.search(study, effort), known)
-  if findings.best is some(best) and study.allows(best) {
-    return :fits(Offer { arrangement: best, is_best: findings.is_complete })
-  }
+  findings = Goal.lightest.or_fallback(study, search.search(study, effort), fallback)
+  if offer_in(study, findings) is some(offer) { return :fits(offer) }
 
   lightest = findings.best.map(best => study.worst_load(best))
   if lightest is some(load) and load <= study.site.load_limit {
@@ -119,13 +126,13 @@ pub fn decide(study: Study, effort: Effort, known: Arrangement? = none) -> Verdi
 // A greater effort finds room whenever a lesser one does, and its offer is no heavier.
 pub proof fn more_effort_loses_nothing(
   study: Study,
-  known: Arrangement?,
+  fallback: Arrangement?,
   lesser: Effort,
   greater: Effort,
 ) {
   require greater.covers(lesser)
-  claim if decide(study, lesser, known) returns :fits(first) {
-    if decide(study, greater, known) returns verdict {
+  claim if decide(study, lesser, fallback) returns :fits(first) {
+    if decide(study, greater, fallback) returns verdict {
       verdict is :fits(second) and is_as_good(study, second.arrangement, first.arrangement)
     }
   }
@@ -139,7 +146,7 @@ pub fn decide_for(
   study: Study,
   wanted: Goal,
   effort: Effort,
-  known: Arrangement? = none,
+  fallback: Arrangement? = none,
 ) -> Verdict {
   // An offer keeps the rules, the limit and the budget.
   claim if result is :fits(offer) { wanted.admits(study, offer.arrangement) }
@@ -168,7 +175,7 @@ pub fn decide_for(
   claim if wanted is :lightest
       or result is :no_room(_) | :undecided(_)
       or (every arrangement: Arrangement { not Goal.lightest.admits(study, arrangement) }) {
-    decide(study, effort, known) returned result
+    decide(study, effort, fallback) returned result
   }
 
   // The budget is left in doubt only if the search within it was cut short.
@@ -189,7 +196,7 @@ pub fn decide_for(
     if found.best is some(best) and wanted.admits(study, best) { result is :fits(_) }
   }
 
-  claim if known is some(rival) { result.is_as_good_as(study, wanted, rival) }
+  claim if fallback is some(rival) { result.is_as_good_as(study, wanted, rival) }
 
   // Nobody is charged to make worse a mast that's fine as it stands.
   claim every today: Arrangement {
@@ -202,58 +209,84 @@ pub fn decide_for(
     costs.no_moves_are_free(study.site, today)
   }
 
-  by_load = decide(study, effort, known)
+  by_load = decide(study, effort, fallback)
   if by_load is :no_room(_) { return by_load }
 
   work = effort.work()
   match wanted {
     :lightest => by_load
     :cheapest => {
-      findings = goal.cheapest(Problem(study), study.site.load_limit, by_load.offered(), work)
-      offer_in(study, wanted.with_known(study, findings, known)) else by_load
+      findings = goal.cheapest(Problem(study), study.site.load_limit, by_load.as_start().best, work)
+      by_load.revised(study, wanted, findings, fallback)
     }
-    :within(budget) => decide_within(Problem(study), budget, by_load, work, known)
+    :within(budget) => {
+      problem = Problem(study)
+      so_far = afford_room(problem, budget, by_load, work, fallback)
+      if so_far is :over_budget(_) { return so_far }
+
+      // This gets half of the work, since it may spend as much again on ties.
+      findings = goal.within(problem, budget, so_far.as_start(), work / 2)
+      so_far.revised(study, wanted, findings, fallback)
+    }
   }
 }
 
-fn Verdict.offered(self) -> Arrangement? {
-  if self is :fits(offer) { offer.arrangement } else { none }
-}
-
-inline fn decide_within(
+// Turns the verdict by load into a first verdict on the budget. That offers any room that's found
+// within the budget, or else says what the cheapest room that was found would cost.
+inline fn afford_room(
   problem: Problem,
   budget: Budget,
   by_load: Verdict,
   work: Size,
-  known: Arrangement?,
+  fallback: Arrangement?,
 ) -> Verdict {
   study = problem.study
-  var start = Findings { best: none, is_complete: false }, needed: Int? = none
   if by_load is :fits(offer) and costs.of(study.site, offer.arrangement) <= budget {
-    start = Findings { best: offer.arrangement, is_complete: offer.is_best }
-  } else {
-    // This search doesn't depend on the budget, so asking again with the needed one gets an offer.
-    var cheapest = search.cheapest_within(problem, study.site.load_limit, by_load.offered(), work)
-    if not cheapest.is_complete { cheapest = Goal.cheapest.with_known(study, cheapest, known) }
-    if cheapest.best is some(found) {
-      cost = costs.of(study.site, found)
-      if cost > budget and cheapest.is_complete { return :over_budget(cost) }
-      if cost > budget { needed = cost } else { start.best = found }
-    }
+    return by_load
   }
 
-  findings =
-    Goal.within(budget).with_known(study, goal.within(problem, budget, start, work / 2), known)
-  offer_in(study, findings) else {
-    cost = needed else return by_load
-    if findings.is_complete { :over_budget(cost) } else { :maybe_over_budget(cost) }
+  // This search doesn't depend on the budget, so asking again with the needed one gets an offer.
+  var by_cost =
+    search.cheapest_within(problem, study.site.load_limit, by_load.as_start().best, work)
+
+  // If it's complete, the fallback can't be cheaper. It could still win a tie, which this search
+  // ignores, but that would only give the next search another start, and so perhaps another offer.
+  if not by_cost.is_complete {
+    by_cost = Goal.cheapest.or_fallback(study, by_cost, fallback)
   }
+
+  room = by_cost.best else return by_load
+  cost = costs.of(study.site, room)
+  if cost <= budget { return :fits(Offer { arrangement: room, is_best: false }) }
+  if by_cost.is_complete { :over_budget(cost) } else { :maybe_over_budget(cost) }
 }
 
-fn offer_in(study: Study, findings: Findings) -> Verdict? {
+// Offers the best that a search for the goal found. If there's nothing to offer, the earlier
+// verdict stands, except that a complete search removes any doubt about the budget.
+inline fn Verdict.revised(
+  self,
+  study: Study,
+  wanted: Goal,
+  take findings: Findings,
+  fallback: Arrangement?,
+) -> Verdict {
+  final = wanted.or_fallback(study, findings, fallback)
+  if offer_in(study, final) is some(offer) { return :fits(offer) }
+  if self is :maybe_over_budget(needed) and final.is_complete { return :over_budget(needed) }
+  self
+}
+
+// Checks the best arrangement against every rule, and returns it if it may be offered.
+fn offer_in(study: Study, findings: Findings) -> Offer? {
   best = try findings.best
   if not study.allows(best) { return none }
-  :fits(Offer { arrangement: best, is_best: findings.is_complete })
+  Offer { arrangement: best, is_best: findings.is_complete }
+}
+
+// Returns the verdict's offer, if it has one, as a start for the next search.
+fn Verdict.as_start(self) -> Findings {
+  :fits(offer) = self else return Findings { best: none, is_complete: false }
+  Findings { best: offer.arrangement, is_complete: offer.is_best }
 }
 
 // An antenna goes to another mount. `from` is none if it's a new antenna.

@@ -221,19 +221,19 @@ test "the top of a full face is cleared the cheaper way, whatever the costs and 
   }
 }
 
-test "however short the search, the verdict is as good as an arrangement that's known" (seed: u64) {
+test "however short the search, the verdict is as good as the fallback" (seed: u64) {
   study = model.with_costs(model.small_study(seed), seed)
   var rng = random.new(seed)
-  known = rng.choice(model.every_arrangement(study.site)) else return
-  (load, _) = model.load_and_moves(study, known)
-  cost = model.cost(study.site, known)
+  fallback = rng.choice(model.every_arrangement(study.site)) else return
+  (load, _) = model.load_and_moves(study, fallback)
+  cost = model.cost(study.site, fallback)
   for wanted in goals_for(study, seed) + [Goal.lightest, Goal.within(cost)] {
     is_over_limit = load > study.site.load_limit
     is_over_budget = wanted is :within(budget) and cost > budget
-    match decide_for(study, wanted, one_round(rng.below(2) * rng.below(100_000)), known) {
+    match decide_for(study, wanted, one_round(rng.below(2) * rng.below(100_000)), fallback) {
       :fits(offer) => {
         if is_over_limit or is_over_budget { continue }
-        expect rank(study, wanted, offer.arrangement) <= rank(study, wanted, known)
+        expect rank(study, wanted, offer.arrangement) <= rank(study, wanted, fallback)
       }
       :no_room(lightest) | :undecided(lightest) => {
         expect is_over_limit and lightest is some(needed) and needed <= load
