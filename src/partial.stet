@@ -210,6 +210,22 @@ fn Partial.relax(self, problem: Problem) -> Assignment? {
   assignment.cheapest(@rows, problem.study.site.mounts.size)
 }
 
+// Returns the score in each wind, if the waiting antennas go where the relaxed assignment says.
+pub fn Partial.relaxed_totals(self, problem: Problem, relaxed: Assignment) -> List<Int> {
+  proved require @is_sound(problem.study)
+
+  var totals = copy @totals
+  for row, antenna in @waiting {
+    problem.add_scores(edit totals, antenna, relaxed.columns[row])
+  }
+
+  totals
+}
+
+fn worst_wind(totals: [Int]) -> Size {
+  totals.find_max_by(total => total) else panic("a site has a wind")
+}
+
 // Raises the bound, by adding weight in each round to the wind that's worst for the assignment
 // that the last round chose. It keeps the best weights that it saw.
 pub fn Partial.tune(edit self, problem: Problem, rounds: Size) {
@@ -225,12 +241,8 @@ pub fn Partial.tune(edit self, problem: Problem, rounds: Size) {
       best_weights = @weights
     }
 
-    var totals = copy @totals
-    for row, antenna in @waiting {
-      problem.add_scores(edit totals, antenna, relaxed.columns[row])
-    }
-
-    worst = totals.find_max_by(total => total) else panic("a site has a wind")
+    totals = @relaxed_totals(problem, relaxed)
+    worst = worst_wind(totals)
     if totals[worst] == best_bound { break }  // No weights could give more.
     counts[worst] += 1
     @set_weights(problem, counts)
@@ -270,7 +282,7 @@ pub fn Partial.branches(edit self, problem: Problem, cutoff: Int) -> List<Branch
   relaxed = @relax(problem) else return []
   if @has_inseparable_pair(problem, relaxed) or @is_out_of_slots(problem) { return [] }
   bounds = @cell_bounds(problem, relaxed) else return []
-  for row, edit cells in @rows { cells = cells_below(cells, bounds[row], cutoff) }
+  @drop_cells(problem, bounds, cutoff)
 
   row = @most_urgent_row(problem, relaxed)
   kept_bounds = bounds[row].filter(bound => bound < cutoff)
@@ -340,6 +352,23 @@ fn Partial.is_out_of_slots(self, problem: Problem) -> Bool {
   }
 
   assignment.cheapest(slotted, 2 * site.mounts.size) is none
+}
+
+// Takes away each mount whose bound has reached the cutoff.
+inline fn Partial.drop_cells(edit self, problem: Problem, bounds: [List<Int>], cutoff: Int) {
+  proved require @is_sound(problem.study)
+  proved require bounds.size == @rows.size
+    and every row, cells in @rows { bounds[row].size == cells.size }
+  claim @is_sound(problem.study)
+  claim every rival: Arrangement {
+    if (old self).can_become(problem.study.site, rival)
+        and (old self).are_fair(bounds, problem.study, rival)
+        and score_of(problem.study, rival) < cutoff {
+      @can_become(problem.study.site, rival)
+    }
+  }
+
+  for row, edit cells in @rows { cells = cells_below(cells, bounds[row], cutoff) }
 }
 
 // Returns the cells whose bounds are below the cutoff.
@@ -434,9 +463,18 @@ fn Partial.has_clash(self, problem: Problem, relaxed: Assignment, row: Size) -> 
   false
 }
 
-// Roughly how many operations `branches`, or a round of `tune`, takes.
+// Work is an estimate, and not a measurement. But it decides where a search stops, so a change to
+// any number in `work` or `narrowing_work` changes the answers of searches that stop early.
+//
+// This much is charged for any step, for making its lists, so that small steps aren't nearly free.
+const step_overhead = 500
+
+// Roughly how many operations `branches`, or a round of `tune`, takes. The relaxed assignment may
+// scan the mounts once for each pair of waiting antennas, and new weights take a sum over the winds
+// for each of their mounts. One more antenna is counted, for the work that's left when none waits.
 pub fn Partial.work(self, problem: Problem) -> Int {
-  (@waiting.size + 1) * (@waiting.size + @weights.size) * problem.study.site.mounts.size + 500
+  (@waiting.size + 1) * (@waiting.size + @weights.size) * problem.study.site.mounts.size
+    + step_overhead
 }
 
 // The rest is for the claims.

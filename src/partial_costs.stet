@@ -213,22 +213,6 @@ pub fn Partial.narrow(edit self, problem: Problem, cutoff: Int, tolls: Prices) -
   if @rows.any(cells => cells.is_empty()) { none } else { relaxed }
 }
 
-fn Partial.drop_cells(edit self, problem: Problem, bounds: [List<Int>], cutoff: Int) {
-  proved require @is_sound(problem.study)
-  proved require bounds.size == @rows.size
-    and every row, cells in @rows { bounds[row].size == cells.size }
-  claim @is_sound(problem.study)
-  claim every rival: Arrangement {
-    if (old self).can_become(problem.study.site, rival)
-        and (old self).are_fair(bounds, problem.study, rival)
-        and score_of(problem.study, rival) < cutoff {
-      @can_become(problem.study.site, rival)
-    }
-  }
-
-  for row, edit cells in @rows { cells = cells_below(cells, bounds[row], cutoff) }
-}
-
 fn with_toll(cells: [Cell], home: Size?, toll: Int) -> List<Cell> {
   cells.map(cell => {
     Cell {
@@ -238,11 +222,20 @@ fn with_toll(cells: [Cell], home: Size?, toll: Int) -> List<Cell> {
   })
 }
 
-// Roughly how many operations a round of `keep_within`, `narrow` and `shift_weight` takes.
+// About how often a round visits a cell other than to weigh it: to look for its antenna's home, add
+// its toll, try it in the assignment, bound it and keep or drop it.
+const visits_per_cell = 10
+
+// About how often a round scans the mounts for each waiting antenna, to assign it one, and the
+// antennas, to cost its move.
+const scans_per_antenna = 4
+
+// Roughly how many operations a round of `keep_within`, `narrow` and `shift_weight` takes. Unlike
+// `work`, it counts just the cells that are left, since narrowing drops so many.
 pub fn Partial.narrowing_work(self, site: Site) -> Int {
-  @rows.sum(cells => Int(cells.size)) * (@weights.size + 10)
-    + 4 * (@waiting.size + 1) * (site.mounts.size + site.antennas.size)
-    + 500
+  @rows.sum(cells => Int(cells.size)) * (@weights.size + visits_per_cell)
+    + scans_per_antenna * (@waiting.size + 1) * (site.mounts.size + site.antennas.size)
+    + step_overhead
 }
 
 // The rest only steers the search.
@@ -258,18 +251,7 @@ pub fn Partial.overspends(self, site: Site, relaxed: Assignment, prices: Prices)
   spent > prices.allowance
 }
 
-pub fn Partial.relaxed_totals(self, problem: Problem, relaxed: Assignment) -> List<Int> {
-  proved require @is_sound(problem.study)
-
-  var totals = copy @totals
-  for row, antenna in @waiting {
-    problem.add_scores(edit totals, antenna, relaxed.columns[row])
-  }
-
-  totals
-}
-
-const whole_weight = 256
+const whole_weight = 256  // The weights are whole numbers, which add up to about this.
 
 // Gives one part in `parts` of the weight to the wind that's worst for the relaxed assignment. The
 // others' weights are rounded down, since any that's left on a harmless wind lowers the bound a
@@ -278,9 +260,7 @@ pub fn Partial.shift_weight(edit self, problem: Problem, relaxed: Assignment, pa
   proved require @is_sound(problem.study) and 1 <= parts <= whole_weight
   claim @is_sound(problem.study) and @has_same_choices(old self)
 
-  totals = @relaxed_totals(problem, relaxed)
-  worst = totals.find_max_by(total => total) else panic("a site has a wind")
-
+  worst = worst_wind(@relaxed_totals(problem, relaxed))
   shifted = whole_weight / parts
   sum = @weights.sum()
   var weights = @weights.map(weight => weight * (whole_weight - shifted) / sum)
