@@ -32,11 +32,11 @@ pub fn of_also_moving(site: Site, is_moved: [Bool], antenna: Size) -> Int {
 }
 
 // Splits the cost of any further moves among the undecided antennas. Whichever of them move, their
-// prices come to no more than they add.
+// shares come to no more than they add.
 pub fn split(site: Site, is_moved: [Bool], is_undecided: [Bool]) -> List<Int> {
   proved require is_moved.size == site.antennas.size and is_undecided.size == is_moved.size
   proved require every antenna, is_open in is_undecided { not (is_open and is_moved[antenna]) }
-  claim result.size == site.antennas.size and every price in result { price >= 0 }
+  claim result.size == site.antennas.size and every share in result { share >= 0 }
   claim every more: List<Bool> {
     if covers(more, is_moved) {
       moving_cost(site, is_moved) + marked_sum(result, more) <= moving_cost(site, more)
@@ -65,28 +65,28 @@ pub fn split(site: Site, is_moved: [Bool], is_undecided: [Bool]) -> List<Int> {
   found
 }
 
-fn share_out(cost: Cost, sharers: [Size], edit prices: [Int]) {
-  claim prices.size == old prices.size and every at, price in prices { price >= (old prices)[at] }
+fn share_out(cost: Cost, sharers: [Size], edit shares: [Int]) {
+  claim shares.size == old shares.size and every at, share in shares { share >= (old shares)[at] }
   claim every more: List<Bool> {
-    marked_sum(prices, more)
-      <= marked_sum(old prices, more) + if has_any(sharers, more) { cost } else { 0 }
+    marked_sum(shares, more)
+      <= marked_sum(old shares, more) + if has_any(sharers, more) { cost } else { 0 }
   }
 
   if sharers.is_empty() { return }
-  share = cost / sharers.size
+  portion = cost / sharers.size
   for done, antenna in sharers {
     invariant every more: List<Bool> {
-      marked_sum(prices, more)
-        <= marked_sum(old prices, more) + if has_any(sharers, more) { done * share } else { 0 }
+      marked_sum(shares, more)
+        <= marked_sum(old shares, more) + if has_any(sharers, more) { done * portion } else { 0 }
     }
 
-    spec before = prices
-    prices[antenna] += share
+    spec before = shares
+    shares[antenna] += portion
     prove every more: List<Bool> {
-      marked_sum(prices, more)
-        == marked_sum(before, more) + if more.get(antenna) == true { share } else { 0 }
+      marked_sum(shares, more)
+        == marked_sum(before, more) + if more.get(antenna) == true { portion } else { 0 }
     } by {
-      changing_one_amount(before, antenna, prices[antenna], more)
+      changing_one_amount(before, antenna, shares[antenna], more)
     }
   }
 }

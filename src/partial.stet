@@ -13,7 +13,7 @@ import ./site { Antenna, Arrangement, Mount, Site }
 import ./slots { Slots }
 import ./stacks { Stack }
 import ./study { Study }
-import ./tolls { Prices }
+import ./tolls { CostShares, Tolls, are_amounts }
 
 // What stays the same throughout a search.
 pub type Problem {

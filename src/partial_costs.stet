@@ -146,9 +146,9 @@ pub fn Partial.forbid(edit self, antenna: Size, mount: Size) {
 }
 
 // Returns what each undecided antenna's move takes out of what's left of the budget.
-pub fn Partial.prices(self, site: Site, budget: Int) -> Prices {
+pub fn Partial.cost_shares(self, site: Site, budget: Int) -> CostShares {
   proved require @is_lawful(site)
-  claim result.are_for(site.antennas.size)
+  claim are_amounts(result.moves, site.antennas.size)
   claim every rival: Arrangement {
     if @can_afford(site, budget, rival) { result.allow(moves_in(site, rival)) }
   }
@@ -160,17 +160,18 @@ pub fn Partial.prices(self, site: Site, budget: Int) -> Prices {
       site.antennas[antenna].standing is :movable(_) and not is_leaving[antenna]
   }
 
-  Prices {
+  CostShares {
     moves: costs.split(site, is_leaving, is_undecided),
-    allowance: budget - costs.of_moving(site, is_leaving),
+    budget_left: budget - costs.of_moving(site, is_leaving),
   }
 }
 
 // Drops the mounts that can't lead to a score below `cutoff` without exceeding the tolls'
 // allowance. Returns the relaxed assignment, in which each move pays its toll, or none if nothing
 // is left.
-pub fn Partial.narrow(edit self, problem: Problem, cutoff: Int, tolls: Prices) -> Assignment? {
-  proved require @is_sound(problem.study) and tolls.are_for(problem.study.site.antennas.size)
+pub fn Partial.narrow(edit self, problem: Problem, cutoff: Int, tolls: Tolls) -> Assignment? {
+  proved require @is_sound(problem.study)
+    and are_amounts(tolls.moves, problem.study.site.antennas.size)
   claim @is_sound(problem.study)
   claim every rival: Arrangement {
     if (old self).can_become(problem.study.site, rival)
@@ -240,15 +241,15 @@ pub fn Partial.narrowing_work(self, site: Site) -> Int {
 
 // The rest only steers the search.
 
-pub fn Partial.overspends(self, site: Site, relaxed: Assignment, prices: Prices) -> Bool {
+pub fn Partial.overspends(self, site: Site, relaxed: Assignment, shares: CostShares) -> Bool {
   var spent = 0
   for row, antenna in @waiting {
     if site.antennas[antenna].mount_today() != relaxed.columns[row] {
-      spent += prices.moves[antenna]
+      spent += shares.moves[antenna]
     }
   }
 
-  spent > prices.allowance
+  spent > shares.budget_left
 }
 
 const whole_weight = 256  // The weights are whole numbers, which add up to about this.

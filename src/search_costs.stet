@@ -202,13 +202,13 @@ fn Searcher.narrow(
 
     @work_left -= partial.narrowing_work(site)
     if not partial.keep_within(@problem, budget) { return none }
-    prices = partial.prices(site, budget)
-    relaxed = try partial.narrow(@problem, @cutoff, rate.tolls_for(prices))
+    cost_shares = partial.cost_shares(site, budget)
+    relaxed = try partial.narrow(@problem, @cutoff, rate.tolls_for(cost_shares))
 
     // When the aim is a lower cost, a move is only worth making to get under the cutoff.
     has_load_to_spare =
       @aim is :cheaper and partial.relaxed_totals(@problem, relaxed).all(total => total < @cutoff)
-    rate.adjust(has_load_to_spare or partial.overspends(site, relaxed, prices))
+    rate.adjust(has_load_to_spare or partial.overspends(site, relaxed, cost_shares))
     partial.shift_weight(@problem, relaxed, if is_root { round + 1 } else { drifting_parts })
     if round >= (if is_root { tuning_rounds } else { drifting_rounds }) { return relaxed }
     round += 1

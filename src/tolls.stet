@@ -4,16 +4,11 @@
 // true bound. The best one has the relaxed assignment just about spend the budget.
 import ./costs { marked_sum }
 
-// What each antenna's move counts for, and what all the moves together may come to.
-pub data Prices { moves: List<Int>, allowance: Int }
+// The part of the cost that each antenna's move is sure to add, and what's left of the budget.
+pub data CostShares { moves: List<Int>, budget_left: Int }
 
-pub spec fn Prices.allow(self, is_moved: [Bool]) -> Bool {
-  marked_sum(@moves, is_moved) <= @allowance
-}
-
-pub spec fn Prices.are_for(self, antenna_count: Int) -> Bool {
-  @moves.size == antenna_count and every price in @moves { price >= 0 }
-}
+// Those amounts in units of score, at some rate.
+pub data Tolls { moves: List<Int>, allowance: Int }
 
 // How much of a score one unit of cost is worth.
 pub type Rate { value: F64, step: F64, is_rising: Bool }
@@ -31,28 +26,30 @@ pub fn Rate.adjust(edit self, is_rising: Bool) {
   @value = (if is_rising { @value * @step } else { @value / @step }).clamp(1e-12, 1e18)
 }
 
-// Converts prices that are each within their allowance. The rate is lowered, if it has to be, so
-// that a sum of tolls can't overflow.
-pub fn Rate.tolls_for(self, prices: Prices) -> Prices {
-  require prices.allowance >= 0
+// Converts shares that are each within what's left of the budget. The rate is lowered, if it has to
+// be, so that a sum of tolls can't overflow.
+pub fn Rate.tolls_for(self, shares: CostShares) -> Tolls {
+  require shares.budget_left >= 0
   claim every count: Int {
-    if prices.are_for(count) {
-      result.are_for(count)
-        and every is_moved: List<Bool> { not prices.allow(is_moved) or result.allow(is_moved) }
+    if are_amounts(shares.moves, count) {
+      are_amounts(result.moves, count)
+        and every is_moved: List<Bool> { not shares.allow(is_moved) or result.allow(is_moved) }
     }
   }
 
-  whole = prices.allowance + 1
-  worth = (@value * F64(whole)).to_int_clamped(0, (1 << 60) / (prices.moves.size + 1))
-  tolls = Prices {
-    moves: prices.moves.map(price => converted(price, worth, whole)),
-    allowance: converted(prices.allowance, worth, whole),
+  whole = shares.budget_left + 1
+  worth = (@value * F64(whole)).to_int_clamped(0, (1 << 60) / (shares.moves.size + 1))
+  tolls = Tolls {
+    moves: shares.moves.map(share => converted(share, worth, whole)),
+    allowance: converted(shares.budget_left, worth, whole),
   }
 
   prove every is_moved: List<Bool> {
-    if prices.are_for(prices.moves.size) and prices.allow(is_moved) { tolls.allow(is_moved) }
+    if are_amounts(shares.moves, shares.moves.size) and shares.allow(is_moved) {
+      tolls.allow(is_moved)
+    }
   } by {
-    sums_convert(prices.moves, tolls.moves, worth, whole, is_moved)
+    sums_convert(shares.moves, tolls.moves, worth, whole, is_moved)
   }
 
   tolls
@@ -61,14 +58,29 @@ pub fn Rate.tolls_for(self, prices: Prices) -> Prices {
 // Rounding down keeps the tolls within their allowance.
 fn converted(cost: Int, worth: Int, whole: Int) -> Int { Int(i128(cost) * worth / whole) }
 
-proof fn sums_convert(prices: [Int], tolls: [Int], worth: Int, whole: Int, is_moved: [Bool]) {
-  require tolls.size == prices.size
-    and every at, toll in tolls { toll * whole <= prices[at] * worth }
-  decreases prices.size
-  claim marked_sum(tolls, is_moved) * whole <= marked_sum(prices, is_moved) * worth
+// The rest is for the claims.
 
-  if not prices.is_empty() {
-    last = prices.size - 1
-    sums_convert(prices[..last], tolls[..last], worth, whole, is_moved)
+pub spec fn CostShares.allow(self, is_moved: [Bool]) -> Bool {
+  marked_sum(@moves, is_moved) <= @budget_left
+}
+
+pub spec fn Tolls.allow(self, is_moved: [Bool]) -> Bool {
+  marked_sum(@moves, is_moved) <= @allowance
+}
+
+// There's one for each antenna, and none is negative.
+pub spec fn are_amounts(moves: [Int], antenna_count: Int) -> Bool {
+  moves.size == antenna_count and every amount in moves { amount >= 0 }
+}
+
+proof fn sums_convert(shares: [Int], tolls: [Int], worth: Int, whole: Int, is_moved: [Bool]) {
+  require tolls.size == shares.size
+    and every at, toll in tolls { toll * whole <= shares[at] * worth }
+  decreases shares.size
+  claim marked_sum(tolls, is_moved) * whole <= marked_sum(shares, is_moved) * worth
+
+  if not shares.is_empty() {
+    last = shares.size - 1
+    sums_convert(shares[..last], tolls[..last], worth, whole, is_moved)
   }
 }

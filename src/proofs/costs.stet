@@ -1,4 +1,4 @@
-// Why more moves never cost less, and why the prices of some moves are never more than they cost.
+// Why more moves never cost less, and why the shares of some moves are never more than they cost.
 part of costs
 
 // `more` marks all that `fewer` does.
@@ -14,27 +14,27 @@ pub proof fn more_moves_cost_more(site: Site, more: [Bool], fewer: [Bool]) {
   unfold moving_cost(site, more)
 }
 
-// The prices of the further moves come to no more than those add, counting just these outages.
+// The shares of the further moves come to no more than those add, counting just these outages.
 spec fn is_split(
   site: Site,
   outages: [Outage],
   is_moved: [Bool],
-  prices: [Int],
+  shares: [Int],
   more: [Bool],
 ) -> Bool {
   marked_sum(move_costs(site), is_moved)
       + outage_costs(outages, is_moved)
-      + marked_sum(prices, more)
+      + marked_sum(shares, more)
     <= marked_sum(move_costs(site), more) + outage_costs(outages, more)
 }
 
-proof fn marked_sums_add(prices: [Int], amounts: [Int], fewer: [Bool], more: [Bool]) {
-  require covers(more, fewer) and prices.size == amounts.size
-  require every at, price in prices {
-    0 <= price <= amounts[at] and (price == 0 or fewer.get(at) != true)
+proof fn marked_sums_add(shares: [Int], amounts: [Int], fewer: [Bool], more: [Bool]) {
+  require covers(more, fewer) and shares.size == amounts.size
+  require every at, share in shares {
+    0 <= share <= amounts[at] and (share == 0 or fewer.get(at) != true)
   }
 
-  claim marked_sum(amounts, fewer) + marked_sum(prices, more) <= marked_sum(amounts, more)
+  claim marked_sum(amounts, fewer) + marked_sum(shares, more) <= marked_sum(amounts, more)
 }
 
 pub proof fn changing_one_amount(amounts: [Int], at: Int, amount: Int, is_marked: [Bool]) {

@@ -19,11 +19,11 @@ proof fn tolled_picks_are_an_assignment(
   partial: Partial,
   study: Study,
   tolled: [List<Cell>],
-  tolls: Prices,
+  tolls: Tolls,
   rival: [Size?],
 ) {
   require partial.is_sound(study) and partial.can_become(study.site, rival)
-  require tolls.are_for(study.site.antennas.size)
+  require are_amounts(tolls.moves, study.site.antennas.size)
   require tolled.size == partial.rows.size and every row, cells in partial.rows {
     tolled[row].size == cells.size and every at, cell in cells {
       is_tolled(study.site, tolls.moves, partial.waiting[row], cell, tolled[row][at])
