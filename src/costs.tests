@@ -1,3 +1,4 @@
+import ./generated
 import ./model
 import ./samples { ipe_json }
 import ./site_file
@@ -12,7 +13,7 @@ test "a tenant's outage is paid once, and installing is free" {
 }
 
 test "every arrangement costs what the model says" (seed: u64) {
-  site = model.with_costs(model.small_study(seed), seed).site
+  site = generated.with_costs(generated.small_study(seed), seed).site
   for arrangement in model.every_arrangement(site) {
     expect of(site, arrangement) == model.cost(site, arrangement)
   }

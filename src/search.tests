@@ -1,10 +1,11 @@
+import ./generated
 import ./model
 
 const ample_work = 1_000_000_000
 const ample_effort = Effort { rounds: 1, work_per_round: ample_work }
 
 test "the search finds the least load, and then the fewest moves" (seed: u64) {
-  study = model.small_study(seed)
+  study = generated.small_study(seed)
   valid = model.every_arrangement(study.site)
   findings = search(study, ample_effort)
   expect findings.is_complete
@@ -18,7 +19,7 @@ test "the search finds the least load, and then the fewest moves" (seed: u64) {
 fn no_budget_or_ample() -> Int? { each(none, some(1_000_000_000_000)) }
 
 test "placing groups afresh takes the worst arrangement of a small site to the best" (seed: u64) {
-  study = model.small_study(seed)
+  study = generated.small_study(seed)
   valid = model.every_arrangement(study.site)
   worst = valid.max_by(arrangement => model.load_and_moves(study, arrangement)) else return
   problem = Problem(study)
@@ -40,12 +41,12 @@ test "placing groups afresh takes the worst arrangement of a small site to the b
 
 // A small site is settled before the last pass, so this runs that pass by itself.
 test "the last pass finds an arrangement that's exactly at the limit, and none above" (seed: u64) {
-  drawn = model.small_study(seed)
+  drawn = generated.small_study(seed)
   valid = model.every_arrangement(drawn.site)
   least = valid.map(arrangement => model.load_and_moves(drawn, arrangement)).min() else return
   budget = no_budget_or_ample()
   for load_limit in max(least.0 - 1, 0)..=least.0 {
-    study = model.with_limit(drawn, load_limit)
+    study = generated.with_limit(drawn, load_limit)
     problem = Problem(study)
     var searcher = Searcher { problem, work_left: ample_work, budget }
     var pass = Pass(searcher, Partial(problem))
@@ -57,9 +58,9 @@ test "the last pass finds an arrangement that's exactly at the limit, and none a
 }
 
 test "within a budget, the search finds the least load, and then the fewest moves" (seed: u64) {
-  study = model.with_costs(model.small_study(seed), seed)
+  study = generated.with_costs(generated.small_study(seed), seed)
   valid = model.every_arrangement(study.site)
-  for budget in model.telling_budgets(study, seed) {
+  for budget in generated.telling_budgets(study, seed) {
     affordable = valid.filter(arrangement => model.cost(study.site, arrangement) <= budget)
     worst = affordable.max_by(arrangement => model.load_and_moves(study, arrangement))
     for start in [none, worst] {
@@ -73,9 +74,9 @@ test "within a budget, the search finds the least load, and then the fewest move
 }
 
 test "the search finds the least cost, whatever it starts from" (seed: u64) {
-  study = model.with_costs(model.small_study(seed), seed)
+  study = generated.with_costs(generated.small_study(seed), seed)
   valid = model.every_arrangement(study.site)
-  for load_limit in model.telling_limits(study, seed) {
+  for load_limit in generated.telling_limits(study, seed) {
     allowed = valid.filter(it => model.load_and_moves(study, it).0 <= load_limit)
     dearest = allowed.max_by(arrangement => model.cost(study.site, arrangement))
     for start in [none, dearest] {
@@ -92,9 +93,9 @@ test "the search finds the least cost, whatever it starts from" (seed: u64) {
 test "a medium mast's least cost is settled, and buys just the load that it was asked for" (
   seed: u64,
 ) {
-  study = model.with_costs(model.medium_study(seed), seed)
+  study = generated.with_costs(generated.medium_study(seed), seed)
   problem = Problem(study)
-  lightest = search(model.with_limit(study, 1_000_000), ample_effort).best else return
+  lightest = search(generated.with_limit(study, 1_000_000), ample_effort).best else return
   load_limit = study.worst_load(lightest) * 5 / 4
   findings = cheapest_within(problem, load_limit, none, ample_work)
   cheapest = findings.best else panic("the lightest is within the limit")
@@ -102,15 +103,19 @@ test "a medium mast's least cost is settled, and buys just the load that it was 
 
   cost = model.cost(study.site, cheapest)
   for budget in max(cost - 1, 0)..=cost {
-    best =
-      lightest_within(Problem(model.with_limit(study, load_limit)), budget, none, ample_work).best
+    best = lightest_within(
+      Problem(generated.with_limit(study, load_limit)),
+      budget,
+      none,
+      ample_work,
+    ).best
     expect (best is some(found) and study.worst_load(found) <= load_limit) == (budget == cost)
   }
 }
 
 test "one move is put to the best use, however many antennas have the greatest leverage" {
   antenna_count = each(2, 30, 1000)
-  study = model.heaviest_study(antenna_count)
+  study = generated.heaviest_study(antenna_count)
   findings = lightest_within(Problem(study), 1, none, ample_work)
   var expected = study.site.today()
   expected[0] = antenna_count

@@ -1,4 +1,5 @@
 import random
+import ./generated
 import ./model
 import ./site { Separation }
 
@@ -35,7 +36,7 @@ fn expect_truthful(study: Study, verdict: Verdict) {
 
 test "with enough work, the verdict is the model's" (first_seed: u32) {
   for seed in 0..10 {
-    study = model.small_study(u64(first_seed) * 10 + u64(seed))
+    study = generated.small_study(u64(first_seed) * 10 + u64(seed))
     verdict = decide(study, ample_effort)
     expect verdict is :fits(Offer { is_best: true, .. }) | :no_room(_)
     expect_truthful(study, verdict)
@@ -43,12 +44,12 @@ test "with enough work, the verdict is the model's" (first_seed: u32) {
 }
 
 test "a search that's cut short never says more than it knows" (seed: u64) {
-  study = model.small_study(seed)
+  study = generated.small_study(seed)
   for work in 0..120_000 by 2000 { expect_truthful(study, decide(study, one_round(work))) }
 }
 
 test "a short search does as well as installing a new antenna and moving nothing" (seed: u64) {
-  drawn = model.small_study(seed)
+  drawn = generated.small_study(seed)
   var rng = random.new(seed)
   valid = model.every_arrangement(drawn.site)
   built = rng.choice(valid) else return
@@ -58,14 +59,14 @@ test "a short search does as well as installing a new antenna and moving nothing
   for new in 0..=built.size {
     today =
       List.filled_by(built.size, antenna => if antenna == new { none } else { built[antenna] })
-    study = model.with_today(model.with_limit(drawn, load), today)
+    study = generated.with_today(generated.with_limit(drawn, load), today)
     expect decide(study, one_round(1000)) is :fits(offer)
       and model.load_and_moves(study, offer.arrangement) <= (load, 0)
   }
 }
 
 test "a short search sees that two antennas can't get far enough apart" (seed: u64) {
-  drawn = model.medium_study(seed)
+  drawn = generated.medium_study(seed)
   var rng = random.new(seed), site = copy drawn.site
   [first, second] = rng.sample(List.filled_by(site.antennas.size, antenna => antenna), 2)
     else panic("there are at least two antennas")
@@ -81,36 +82,37 @@ test "a short search sees that two antennas can't get far enough apart" (seed: u
 }
 
 test "a short search fills the faces, and sees that one more antenna won't fit" (seed: u64) {
-  expect decide(model.full_study(seed, extra_antennas: 0), one_round(10_000_000)) is :fits(_)
-  expect decide(model.full_study(seed, extra_antennas: 1), one_round(10_000_000)) == :no_room(none)
+  expect decide(generated.full_study(seed, extra_antennas: 0), one_round(10_000_000)) is :fits(_)
+  expect decide(generated.full_study(seed, extra_antennas: 1), one_round(10_000_000))
+    == :no_room(none)
 }
 
 // The claims mostly allow `undecided`, so this shows that a mast of this size gets an answer.
 test "a medium mast is settled, and the limit that it's said to need is just enough" (seed: u64) {
-  study = model.medium_study(seed)
-  needed = match decide(model.with_limit(study, 0), ample_effort) {
+  study = generated.medium_study(seed)
+  needed = match decide(generated.with_limit(study, 0), ample_effort) {
     :no_room(lightest) => lightest else return
     :fits(_) => 0
     :undecided(_) => panic("the work was ample")
     :over_budget(_) | :maybe_over_budget(_) => panic("there's no budget")
   }
 
-  expect decide(model.with_limit(study, needed), ample_effort) is :fits(offer)
+  expect decide(generated.with_limit(study, needed), ample_effort) is :fits(offer)
     and offer.is_best
     and model.load_and_moves(study, offer.arrangement).0 == needed
   if needed == 0 { return }
 
   // With little work, the first pass is cut short and the later ones have to agree with it.
   for work in [300_000, 600_000, 1_200_000] {
-    expect decide(model.with_limit(study, needed), one_round(work)) is not :no_room(_)
-    expect decide(model.with_limit(study, needed - 1), one_round(work)) is not :fits(_)
+    expect decide(generated.with_limit(study, needed), one_round(work)) is not :no_room(_)
+    expect decide(generated.with_limit(study, needed - 1), one_round(work)) is not :fits(_)
   }
 }
 
 test "taking down what moves, and then putting it up, gives the offer with no mount shared" (
   seed: u64,
 ) {
-  study = model.small_study(seed)
+  study = generated.small_study(seed)
   :fits(offer) = decide(study, ample_effort) else return
   var mast = study.site.today()
   planned = moves(study.site, offer.arrangement)
@@ -121,17 +123,6 @@ test "taking down what moves, and then putting it up, gives the offer with no mo
   }
 
   expect mast == offer.arrangement
-}
-
-// The ticket's order for each goal. The least is the best.
-fn rank(study: Study, wanted: Goal, arrangement: Arrangement) -> (Int, Int, Int) {
-  (load, moves) = model.load_and_moves(study, arrangement)
-  cost = model.cost(study.site, arrangement)
-  match wanted {
-    :lightest => (load, moves, 0)
-    :cheapest => (cost, load, moves)
-    :within(_) => (load, cost, moves)
-  }
 }
 
 fn expect_truthful_on_cost(
@@ -148,8 +139,8 @@ fn expect_truthful_on_cost(
     :fits(offer) => {
       expect affordable.has(offer.arrangement)
       if offer.is_best {
-        expect rank(study, wanted, offer.arrangement)
-          == affordable.map(it => rank(study, wanted, it)).min()
+        expect model.rank(study, wanted, offer.arrangement)
+          == affordable.map(it => model.rank(study, wanted, it)).min()
       }
     }
     :no_room(_) | :undecided(_) => expect verdict == decide(study, effort)
@@ -165,11 +156,11 @@ fn expect_truthful_on_cost(
 }
 
 fn goals_for(study: Study, seed: u64) -> List<Goal> {
-  model.telling_budgets(study, seed).map(budget => Goal.within(budget)) + [Goal.cheapest]
+  generated.telling_budgets(study, seed).map(budget => Goal.within(budget)) + [Goal.cheapest]
 }
 
 test "with enough work, the verdict on cost is the model's" (seed: u64) {
-  study = model.with_costs(model.small_study(seed), seed)
+  study = generated.with_costs(generated.small_study(seed), seed)
   valid = model.every_arrangement(study.site)
   least_cost = valid
     .filter(arrangement => model.load_and_moves(study, arrangement).0 <= study.site.load_limit)
@@ -183,7 +174,7 @@ test "with enough work, the verdict on cost is the model's" (seed: u64) {
 }
 
 test "a search by cost that's cut short never says more than it knows" (seed: u64) {
-  study = model.with_costs(model.small_study(seed), seed)
+  study = generated.with_costs(generated.small_study(seed), seed)
   valid = model.every_arrangement(study.site)
   var rng = random.new(seed)
   for wanted in goals_for(study, seed) {
@@ -194,7 +185,7 @@ test "a search by cost that's cut short never says more than it knows" (seed: u6
 }
 
 test "an ample budget is settled on a medium mast, at the load that no budget gives" (seed: u64) {
-  study = model.with_costs(model.with_limit(model.medium_study(seed), 1_000_000), seed)
+  study = generated.with_costs(generated.with_limit(generated.medium_study(seed), 1_000_000), seed)
   :fits(lightest) = decide(study, ample_effort) else return
   expect decide_for(study, :within(1_000_000_000_000), ample_effort) is :fits(offer)
     and offer.is_best
@@ -205,7 +196,7 @@ test "an ample budget is settled on a medium mast, at the load that no budget gi
 test "the top of a full face is cleared the cheaper way, whatever the costs and the limit" (
   seed: u64,
 ) {
-  study = model.top_filled_study(seed)
+  study = generated.top_filled_study(seed)
   on_mast = study.site.antennas.filter(antenna => antenna.standing is not :new)
   move_costs = on_mast.map(antenna => Int(antenna.move_cost))
   south = move_costs[move_costs.size - 1]
@@ -222,7 +213,7 @@ test "the top of a full face is cleared the cheaper way, whatever the costs and 
 }
 
 test "however short the search, the verdict is as good as the fallback" (seed: u64) {
-  study = model.with_costs(model.small_study(seed), seed)
+  study = generated.with_costs(generated.small_study(seed), seed)
   var rng = random.new(seed)
   fallback = rng.choice(model.every_arrangement(study.site)) else return
   (load, _) = model.load_and_moves(study, fallback)
@@ -233,7 +224,7 @@ test "however short the search, the verdict is as good as the fallback" (seed: u
     match decide_for(study, wanted, one_round(rng.below(2) * rng.below(100_000)), fallback) {
       :fits(offer) => {
         if is_over_limit or is_over_budget { continue }
-        expect rank(study, wanted, offer.arrangement) <= rank(study, wanted, fallback)
+        expect model.rank(study, wanted, offer.arrangement) <= model.rank(study, wanted, fallback)
       }
       :no_room(lightest) | :undecided(lightest) => {
         expect is_over_limit and lightest is some(needed) and needed <= load
@@ -255,14 +246,18 @@ fn quality_of(study: Study, verdict: Verdict) -> (Int, Int)? {
 }
 
 test "a greater effort never gives a worse answer" (seed: u64) {
-  drawn = model.large_study(seed)
+  drawn = generated.large_study(seed)
   var rng = random.new(seed)
   work_per_round = rng.between(50_000, 500_000)
 
   // A limit that a short search only just meets is the easiest one to miss.
-  roomy = model.with_limit(drawn, 1_000_000)
+  roomy = generated.with_limit(drawn, 1_000_000)
   (load, _) = quality_of(roomy, decide(roomy, Effort { rounds: 4, work_per_round })) else (0, 0)
-  for study in [roomy, model.with_limit(drawn, load), model.with_limit(drawn, load * 9 / 10)] {
+  for study in [
+    roomy,
+    generated.with_limit(drawn, load),
+    generated.with_limit(drawn, load * 9 / 10),
+  ] {
     var lesser = decide(study, one_round(work_per_round))
     for rounds in 2..=12 {
       greater = decide(study, Effort { rounds, work_per_round })
