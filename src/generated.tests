@@ -37,11 +37,7 @@ fn draw_study(
   var rng = random.new(seed), mounts = List<Mount>(), antennas = List<Antenna>()
   for face in 0..3 {
     for height in rng.sample(heights, rng.between(mounts_per_face.0, mounts_per_face.1)) {
-      mounts.push(Mount {
-        face: "f{face}",
-        bearing: site.Degrees.units(face * 1200),
-        height: metres(height),
-      })
+      mounts.push(mount_on(face, 3, height))
     }
   }
 
@@ -99,12 +95,11 @@ fn draw_antenna(edit rng: random.Rng, index: Size, standing: Standing) -> Antenn
 pub fn full_study(seed: u64, extra_antennas: Int) -> Study {
   var rng = random.new(seed), mounts = List<Mount>(), capacity = 0
   mounts_each = rng.between(2, 3)
-  for face in 0..rng.between(1, 4) {
+  face_count = rng.between(1, 4)
+  for face in 0..face_count {
     levels = rng.between(1, 12)
     capacity += levels.ceil_div(mounts_each)
-    for level in 0..levels {
-      mounts.push(Mount { face: "f{face}", bearing: 0, height: metres(level) })
-    }
+    for level in 0..levels { mounts.push(mount_on(face, face_count, level)) }
   }
 
   rng.shuffle(edit mounts)
@@ -112,12 +107,8 @@ pub fn full_study(seed: u64, extra_antennas: Int) -> Study {
   for index in 0..capacity + extra_antennas {
     length = Metres.units(1000 * mounts_each - rng.below(1000))
     antennas.push(Antenna {
-      name: "a{index}",
-      tenant: "t",
+      ..plain_antenna(index, 0, :new),
       dimensions: Dimensions { length, width: 1, depth: 1 },
-      lowest_height: 0,
-      pointing: none,
-      standing: :new,
     })
   }
 
@@ -187,19 +178,6 @@ pub fn heaviest_study(antenna_count: Size) -> Study {
     else panic("the table is complete")
 }
 
-fn plain_antenna(index: Size, lowest_height: Int, standing: Standing) -> Antenna {
-  Antenna {
-    name: "a{index}",
-    tenant: "t",
-    dimensions: Dimensions { length: 1, width: 1, depth: 1 },
-    lowest_height: metres(lowest_height),
-    pointing: none,
-    standing,
-  }
-}
-
-fn metres(count: Int) -> Metres { Metres.units(count * 1000) }
-
 // Variations on a mast.
 
 // Shares the antennas among three tenants and one whose outage is free. The costs are often tiny,
@@ -250,3 +228,24 @@ fn around(values: [Int], seed: u64) -> List<Int> {
   for exact in rng.sample(distinct, min(4, distinct.size)) { chosen += [exact, max(exact - 1, 0)] }
   chosen
 }
+
+// The parts that the masts are made of.
+
+fn plain_antenna(index: Size, lowest_height: Int, standing: Standing) -> Antenna {
+  Antenna {
+    name: "a{index}",
+    tenant: "t",
+    dimensions: Dimensions { length: 1, width: 1, depth: 1 },
+    lowest_height: metres(lowest_height),
+    pointing: none,
+    standing,
+  }
+}
+
+// The faces are spread evenly round the mast, since no two may have the same bearing.
+fn mount_on(face: Int, face_count: Int, height: Int) -> Mount {
+  bearing = site.Degrees.units(face * 3600 / face_count)
+  Mount { face: "f{face}", bearing, height: metres(height) }
+}
+
+fn metres(count: Int) -> Metres { Metres.units(count * 1000) }

@@ -1,7 +1,6 @@
+import ./efforts { ample_work }
 import ./generated
 import ./model
-
-const ample_work = 1_000_000_000
 
 test "the cheapest wins, then the lightest, then the fewest moves" (
   seed: u64,

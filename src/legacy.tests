@@ -1,10 +1,7 @@
 // These tests call the real Python module, unless they set its answer.
 import random
-import ./samples { serra_json }
+import ./samples { serra }
 import ./site { Degrees, Dimensions, Metres, MetresPerSecond }
-import ./site_file
-
-fn serra() -> Site { site_file.parse(serra_json) }
 
 test "leverages match sums done by hand, rounded up" {
   leverages = study_site(serra()).leverages

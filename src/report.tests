@@ -1,9 +1,9 @@
 import ./legacy
-import ./samples { serra_json }
+import ./samples { serra, serra_json }
 import ./site_file
 
 fn serra_report(answer: Verdict, wanted: Goal = :lightest, unit: Unit = :newton_metres) -> Text {
-  site = site_file.parse(serra_json)
+  site = serra()
   report(legacy.study_site(site), legacy.old_arrangement(site), answer, wanted, unit)
 }
 

@@ -1,7 +1,4 @@
-import ./samples { serra_json }
-import ./site_file
-
-fn serra() -> Site { site_file.parse(serra_json) }
+import ./samples { serra }
 
 // Returns what's broken when one antenna's place is changed in an arrangement that's valid. The
 // mounts go up in steps of 6 m from 24 m, and the faces N, SE and SW start at 0, 7 and 13.

@@ -1,8 +1,6 @@
+import ./efforts { ample_effort, ample_work }
 import ./generated
 import ./model
-
-const ample_work = 1_000_000_000
-const ample_effort = Effort { rounds: 1, work_per_round: ample_work }
 
 test "the search finds the least load, and then the fewest moves" (seed: u64) {
   study = generated.small_study(seed)

@@ -1,5 +1,5 @@
+import ./efforts { one_round }
 import ./legacy
-import ./search { Effort }
 import ./site { Antenna, Dimensions, Separation, Site, Wind }
 import ./verdict { Verdict }
 
@@ -30,7 +30,7 @@ fn tower_verdict(levels: Size) -> Verdict {
 
   winds: List<Wind> = [Wind { from: 0, speed: 35 }, Wind { from: 90, speed: 35 }]
   tower = Site { load_limit: 10_000_000, winds, mounts, antennas, separations }
-  verdict.decide(legacy.study_site(tower), Effort { rounds: 1, work_per_round: 10_000_000 })
+  verdict.decide(legacy.study_site(tower), one_round(10_000_000))
 }
 
 test "a stack that just fits is placed, and one that just doesn't is ruled out" {

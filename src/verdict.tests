@@ -1,11 +1,8 @@
 import random
+import ./efforts { ample_effort, one_round }
 import ./generated
 import ./model
 import ./site { Separation }
-
-const ample_effort = one_round(1_000_000_000)
-
-fn one_round(work: Size) -> Effort { Effort { rounds: 1, work_per_round: work } }
 
 fn allowed_scores(study: Study) -> List<(Int, Int)> {
   model.every_arrangement(study.site)
