@@ -3,12 +3,35 @@ import glue
 import sim
 import server/scenarios { CommandResult, run_command }
 import ./legacy { Legacy }
-import ./samples { crowded_json, ipe_json, serra_json }
+import ./samples { crowded_json, faces_json, ipe_json, serra_json }
 import ./site { Site }
 
 // Runs a test's commands on a machine that has this text in site.json.
 fn with_site(site: Str, scene: fn()) {
   scenarios.run(main, autostart: false, files: [("site.json", site)], scene)
+}
+
+// Runs the program with these options on a site file that has this text.
+pub fn run_on(site: Str, options: Str = "") -> CommandResult {
+  var run = CommandResult {}
+  with_site(site, () => { run = run_command("{options} site.json") })
+  run
+}
+
+// Returns the lines of the report's first paragraph that starts with these words.
+pub fn paragraph(run: CommandResult, opening: Str) -> List<Text> {
+  found = run.stdout.split_text("\n\n").first_where(text => text.starts_with(opening))
+    else panic("no paragraph starts with {opening}")
+  found.lines().map(line => "{line}")
+}
+
+const saved_reports = embed "../test/reports/"
+
+// Returns a run that prints just this report from test/reports/.
+pub fn saved(name: Str, exit_code: Int = 0) -> CommandResult {
+  (_, report) = saved_reports.first_where(file => file.0 == "{name}.txt")
+    else panic("no report is saved as {name}")
+  CommandResult { exit_code, stdout: report.utf8_lossy() }
 }
 
 const serra_report: Str = embed "../examples/serra.txt"
@@ -113,272 +136,12 @@ test "a Python module that dies exits with 4" with scenarios, Legacy = DyingPyth
   })
 }
 
-test "the cheapest offer moves one antenna where that's enough" with scenarios {
-  with_site(serra_json, () => {
-    run = run_command("--cheapest site.json")
-    expect run.exit_code == 0 and run.stderr == ""
-    expect run.stdout == """
-      There is room. The proposed arrangement's worst load is 280032 N·m, within the limit of 290000 N·m.
-      No arrangement within the limit is cheaper.
-
-      Antenna     Tenant        Today    Old rule  Proposed
-      TV (fixed)  TV Serra      N 60 m   N 60 m    N 60 m
-      FM          Rádio Ipê     N 48 m   N 54 m    N 48 m
-      Link        Rádio Ipê     SW 54 m  SE 54 m   SW 30 m
-      Pager       Defesa Civil  SE 30 m  SW 54 m   SE 30 m
-      Cell-1      Sabiá Móvel   -        N 48 m    N 30 m
-      Cell-2      Sabiá Móvel   -        SE 48 m   SE 36 m
-
-      Load in N·m           Today  Old rule  Proposed
-      From 0° at 30 m/s    142334    190988    151068
-      From 90° at 32 m/s   145540    191735    144858
-      From 135° at 35 m/s  207729    311051    230686
-      From 225° at 38 m/s  278907    318206    280032
-      Worst                278907    318206    280032
-
-      Moves (take down all that move before putting any up):
-        Move Link from SW 54 m to SW 30 m.
-        Install Cell-1 at N 30 m.
-        Install Cell-2 at SE 36 m.
-
-      Cost of the moves: 1
-        Rádio Ipê: 1 (outage 0, Link 1)
-
-      Today's arrangement breaks no rule.
-
-      The old rule's arrangement, which is only for comparison, breaks these rules:
-        TV and FM are closer than their required separation.
-        Link points the wrong way.
-        FM and Cell-1 are closer than their required separation.
-        FM and Cell-2 are closer than their required separation.
-        Its worst load is 28206 N·m over the limit.
-
-      """
-  })
-}
-
-test "the cheapest offer costs nothing where installing is enough" with scenarios {
-  with_site(serra_json.replace("290000", "319417"), () => {
-    run = run_command("--cheapest site.json")
-    expect run.exit_code == 0 and run.stderr == ""
-    expect run.stdout == """
-      There is room. The proposed arrangement's worst load is 319417 N·m, within the limit of 319417 N·m.
-      No arrangement within the limit is cheaper.
-
-      Antenna     Tenant        Today    Old rule  Proposed
-      TV (fixed)  TV Serra      N 60 m   N 60 m    N 60 m
-      FM          Rádio Ipê     N 48 m   N 54 m    N 48 m
-      Link        Rádio Ipê     SW 54 m  SE 54 m   SW 54 m
-      Pager       Defesa Civil  SE 30 m  SW 54 m   SE 30 m
-      Cell-1      Sabiá Móvel   -        N 48 m    N 30 m
-      Cell-2      Sabiá Móvel   -        SE 48 m   SE 36 m
-
-      Load in N·m           Today  Old rule  Proposed
-      From 0° at 30 m/s    142334    190988    170748
-      From 90° at 32 m/s   145540    191735    172804
-      From 135° at 35 m/s  207729    311051    251263
-      From 225° at 38 m/s  278907    318206    319417
-      Worst                278907    318206    319417
-
-      Moves (take down all that move before putting any up):
-        Install Cell-1 at N 30 m.
-        Install Cell-2 at SE 36 m.
-
-      Cost of the moves: 0
-
-      Today's arrangement breaks no rule.
-
-      The old rule's arrangement, which is only for comparison, breaks these rules:
-        TV and FM are closer than their required separation.
-        Link points the wrong way.
-        FM and Cell-1 are closer than their required separation.
-        FM and Cell-2 are closer than their required separation.
-
-      """
-  })
-}
-
-test "the cheapest offer pays a tenant's outage once, however it's spelled" with scenarios {
-  with_site(ipe_json, () => {
-    run = run_command("--cheapest site.json")
-    expect run.exit_code == 0 and run.stderr == ""
-    expect run.stdout == """
-      There is room. The proposed arrangement's worst load is 224381 N·m, within the limit of 236000 N·m.
-      No arrangement within the limit is cheaper.
-
-      Antenna  Tenant       Today   Old rule  Proposed
-      TV       TV Serra     N 60 m  N 60 m    N 60 m
-      FM       Rádio Ipê    N 48 m  N 54 m    N 30 m
-      Link     RÁDIO IPÊ    N 36 m  N 48 m    N 18 m
-      Cell     Sabiá Móvel  -       N 42 m    N 24 m
-
-      Load in N·m         Today  Old rule  Proposed
-      From 0° at 40 m/s  251194    308348    224381
-      Worst              251194    308348    224381
-
-      Moves (take down all that move before putting any up):
-        Move FM from N 48 m to N 30 m.
-        Move Link from N 36 m to N 18 m.
-        Install Cell at N 24 m.
-
-      Cost of the moves: 9500
-        Rádio Ipê: 9500 (outage 5000, FM 3000, Link 1500)
-
-      Today's arrangement breaks these rules:
-        Its worst load is 15194 N·m over the limit.
-
-      The old rule's arrangement, which is only for comparison, breaks these rules:
-        Its worst load is 72348 N·m over the limit.
-
-      """
-  })
-}
-
-test "with no option, costs make no difference" with scenarios {
-  with_site(ipe_json, () => {
-    run = run_command("site.json")
-    expect run.exit_code == 0 and run.stderr == ""
-    expect run.stdout == """
-      There is room. The proposed arrangement's worst load is 182045 N·m, within the limit of 236000 N·m.
-      No arrangement is lighter.
-
-      Antenna  Tenant       Today   Old rule  Proposed
-      TV       TV Serra     N 60 m  N 60 m    N 42 m
-      FM       Rádio Ipê    N 48 m  N 54 m    N 30 m
-      Link     RÁDIO IPÊ    N 36 m  N 48 m    N 18 m
-      Cell     Sabiá Móvel  -       N 42 m    N 24 m
-
-      Load in N·m         Today  Old rule  Proposed
-      From 0° at 40 m/s  251194    308348    182045
-      Worst              251194    308348    182045
-
-      Moves (take down all that move before putting any up):
-        Move TV from N 60 m to N 42 m.
-        Move FM from N 48 m to N 30 m.
-        Move Link from N 36 m to N 18 m.
-        Install Cell at N 24 m.
-
-      Today's arrangement breaks these rules:
-        Its worst load is 15194 N·m over the limit.
-
-      The old rule's arrangement, which is only for comparison, breaks these rules:
-        Its worst load is 72348 N·m over the limit.
-
-      """
-  })
-}
-
 test "a listed tenant with no antenna exits with 2" with scenarios {
   with_site(ipe_json.replace(`"name": "TV Serra"`, `"name": "TV Sierra"`), () => {
     expect run_command(each("--cheapest site.json", "site.json")) == CommandResult {
       exit_code: 2,
       stderr: "mast: site.json: tenant TV Sierra has no antenna\n",
     }
-  })
-}
-
-test "a budget buys the lightest arrangement that it covers" with scenarios {
-  with_site(ipe_json, () => {
-    run = run_command("--budget 16500 site.json")
-    expect run.exit_code == 0 and run.stderr == ""
-    expect run.stdout == """
-      There is room. The proposed arrangement's worst load is 207447 N·m, within the limit of 236000 N·m.
-      No arrangement within the budget of 16500 is lighter.
-
-      Antenna  Tenant       Today   Old rule  Proposed
-      TV       TV Serra     N 60 m  N 60 m    N 42 m
-      FM       Rádio Ipê    N 48 m  N 54 m    N 48 m
-      Link     RÁDIO IPÊ    N 36 m  N 48 m    N 18 m
-      Cell     Sabiá Móvel  -       N 42 m    N 24 m
-
-      Load in N·m         Today  Old rule  Proposed
-      From 0° at 40 m/s  251194    308348    207447
-      Worst              251194    308348    207447
-
-      Moves (take down all that move before putting any up):
-        Move TV from N 60 m to N 42 m.
-        Move Link from N 36 m to N 18 m.
-        Install Cell at N 24 m.
-
-      Cost of the moves: 16500
-        TV Serra: 10000 (outage 8000, TV 2000)
-        RÁDIO IPÊ: 6500 (outage 5000, Link 1500)
-
-      Today's arrangement breaks these rules:
-        Its worst load is 15194 N·m over the limit.
-
-      The old rule's arrangement, which is only for comparison, breaks these rules:
-        Its worst load is 72348 N·m over the limit.
-
-      """
-  })
-}
-
-test "a budget that's one short is told what it would need" with scenarios {
-  with_site(ipe_json, () => {
-    run = run_command("--budget 9499 site.json")
-    expect run.exit_code == 5 and run.stderr == ""
-    expect run.stdout == """
-      Over budget. No arrangement within the limit costs 9499 or less.
-      The cheapest one found would need a budget of 9500.
-
-      Antenna  Tenant       Today   Old rule
-      TV       TV Serra     N 60 m  N 60 m
-      FM       Rádio Ipê    N 48 m  N 54 m
-      Link     RÁDIO IPÊ    N 36 m  N 48 m
-      Cell     Sabiá Móvel  -       N 42 m
-
-      Load in N·m         Today  Old rule
-      From 0° at 40 m/s  251194    308348
-      Worst              251194    308348
-
-      Today's arrangement breaks these rules:
-        Its worst load is 15194 N·m over the limit.
-
-      The old rule's arrangement, which is only for comparison, breaks these rules:
-        Its worst load is 72348 N·m over the limit.
-
-      """
-  })
-}
-
-test "where there's no room, the budget isn't blamed" with scenarios {
-  with_site(ipe_json.replace("236000", "182044"), () => {
-    run = run_command("--budget 0 site.json")
-    expect run.exit_code == 1 and run.stderr == ""
-    expect run.stdout == """
-      There is no room. No arrangement keeps the placement rules and the limit of 182044 N·m.
-      The lightest one found that keeps the placement rules would need a limit of 182045 N·m.
-
-      Antenna  Tenant       Today   Old rule
-      TV       TV Serra     N 60 m  N 60 m
-      FM       Rádio Ipê    N 48 m  N 54 m
-      Link     RÁDIO IPÊ    N 36 m  N 48 m
-      Cell     Sabiá Móvel  -       N 42 m
-
-      Load in N·m         Today  Old rule
-      From 0° at 40 m/s  251194    308348
-      Worst              251194    308348
-
-      Today's arrangement breaks these rules:
-        Its worst load is 69150 N·m over the limit.
-
-      The old rule's arrangement, which is only for comparison, breaks these rules:
-        Its worst load is 126304 N·m over the limit.
-
-      """
-  })
-}
-
-test "a budget may be met exactly, and be as great as a million million" with scenarios {
-  with_site(ipe_json, () => {
-    expect run_command("--budget 9500 site.json").stdout.contains("Cost of the moves: 9500\n")
-    expect run_command("--budget 1000000000000 site.json").stdout.contains("""
-      Cost of the moves: 19500
-        TV Serra: 10000 (outage 8000, TV 2000)
-        Rádio Ipê: 9500 (outage 5000, FM 3000, Link 1500)
-
-      """)
   })
 }
 
@@ -393,24 +156,6 @@ test "a budget that's out of range, or given with --cheapest, exits with 2" with
       run = run_command("{options} site.json")
       expect run.exit_code == 2 and run.stdout == "" and run.stderr.contains("--budget")
     }
-  })
-}
-
-// Returns that example with another list of tenants.
-fn ipe_with_tenants(tenants: Str) -> Text {
-  (start, _) = ipe_json.cut_text(`"tenants"`)
-  "{start}\"tenants\": [{tenants}]}"
-}
-
-test "an unlisted tenant has one line however it's spelled, even if its moves are free"
-    with scenarios {
-  site = ipe_with_tenants("")
-    .replace("RÁDIO IPÊ", ` Ra\u0301dio Ipê `)
-    .replace(`"move_cost": 3000`, `"move_cost": 0`)
-    .replace(`"move_cost": 1500`, `"move_cost": 0`)
-  with_site(site, () => {
-    expect run_command(each("--cheapest site.json", "--budget 0 site.json")).stdout
-      .contains("\n\nCost of the moves: 0\n  Rádio Ipê: 0 (outage 0, FM 0, Link 0)\n\n")
   })
 }
 
@@ -680,166 +425,6 @@ test "--kn doesn't say that a limit is both too low and enough" with scenarios {
   })
 }
 
-// Face N is filled from the top, and each antenna on it could go one mount lower. FM is in the way
-// on face S, and a new antenna needs the top of the mast.
-fn top_filled_json() -> Text {
-  var antennas = ""
-  for height in 22..=60 by 2 {
-    antennas += """
-      \{"name": "A{height}", "tenant": "T", "length_m": 1, "width_m": 0.5, "depth_m": 0.2,
-       "lowest_height_m": {height - 2}, "points": \{"bearing_deg": 0, "within_deg": 30},
-       "move_cost": 1000, "today": \{"face": "N", "height_m": {height}}},
-      """
-  }
-
-  site = `
-    {"load_limit_nm": 1000000, "winds": [{"from_deg": 0, "speed_ms": 35}],
-    "faces": [
-      {"name": "N", "bearing_deg": 0, "mounts_m":
-        [20, 22, 24, 26, 28, 30, 32, 34, 36, 38, 40, 42, 44, 46, 48, 50, 52, 54, 56, 58, 60]},
-      {"name": "S", "bearing_deg": 180, "mounts_m": [20, 58, 60]}],
-    "antennas": [
-      FACE_N
-      {"name": "FM", "tenant": "T", "length_m": 4, "width_m": 0.5, "depth_m": 0.2,
-       "lowest_height_m": 20, "move_cost": 1000, "today": {"face": "S", "height_m": 58}},
-      {"name": "New", "tenant": "T", "length_m": 1, "width_m": 0.5, "depth_m": 0.2,
-       "lowest_height_m": 60}]}
-    `
-  site.replace("FACE_N", antennas)
-}
-
-test "the cheapest way to clear the top of a full face is found" with scenarios {
-  with_site(top_filled_json(), () => {
-    run = run_command("--cheapest site.json")
-    expect run.exit_code == 0 and run.stderr == ""
-    expect run.stdout == """
-      There is room. The proposed arrangement's worst load is 432190 N·m, within the limit of 1000000 N·m.
-      No arrangement within the limit is cheaper.
-
-      Antenna  Tenant  Today   Old rule  Proposed
-      A22      T       N 22 m  N 60 m    N 22 m
-      A24      T       N 24 m  S 60 m    N 24 m
-      A26      T       N 26 m  N 58 m    N 26 m
-      A28      T       N 28 m  S 58 m    N 28 m
-      A30      T       N 30 m  N 56 m    N 30 m
-      A32      T       N 32 m  N 54 m    N 32 m
-      A34      T       N 34 m  N 52 m    N 34 m
-      A36      T       N 36 m  N 50 m    N 36 m
-      A38      T       N 38 m  N 48 m    N 38 m
-      A40      T       N 40 m  N 46 m    N 40 m
-      A42      T       N 42 m  N 44 m    N 42 m
-      A44      T       N 44 m  N 42 m    N 44 m
-      A46      T       N 46 m  N 40 m    N 46 m
-      A48      T       N 48 m  N 38 m    N 48 m
-      A50      T       N 50 m  N 36 m    N 50 m
-      A52      T       N 52 m  N 34 m    N 52 m
-      A54      T       N 54 m  N 32 m    N 54 m
-      A56      T       N 56 m  N 30 m    N 56 m
-      A58      T       N 58 m  N 28 m    N 58 m
-      A60      T       N 60 m  N 26 m    N 60 m
-      FM       T       S 58 m  N 24 m    S 20 m
-      New      T       -       N 22 m    S 60 m
-
-      Load in N·m         Today  Old rule  Proposed
-      From 0° at 35 m/s  473607    454699    432190
-      Worst              473607    454699    432190
-
-      Moves (take down all that move before putting any up):
-        Move FM from S 58 m to S 20 m.
-        Install New at S 60 m.
-
-      Cost of the moves: 1000
-        T: 1000 (outage 0, FM 1000)
-
-      Today's arrangement breaks no rule.
-
-      The old rule's arrangement, which is only for comparison, breaks these rules:
-        A24 points the wrong way.
-        A28 points the wrong way.
-        A46 is below its lowest useful height.
-        A48 is below its lowest useful height.
-        A50 is below its lowest useful height.
-        A52 is below its lowest useful height.
-        A54 is below its lowest useful height.
-        A56 is below its lowest useful height.
-        A58 is below its lowest useful height.
-        A60 is below its lowest useful height.
-        A60 and FM overlap on their face.
-        New is below its lowest useful height.
-        FM and New overlap on their face.
-
-      """
-  })
-}
-
-test "a budget that can't clear the top of a full face is told what it would need" with scenarios {
-  with_site(top_filled_json(), () => {
-    run = run_command("--budget 999 site.json")
-    expect run.exit_code == 5 and run.stderr == ""
-    expect run.stdout == """
-      Over budget. No arrangement within the limit costs 999 or less.
-      The cheapest one found would need a budget of 1000.
-
-      Antenna  Tenant  Today   Old rule
-      A22      T       N 22 m  N 60 m
-      A24      T       N 24 m  S 60 m
-      A26      T       N 26 m  N 58 m
-      A28      T       N 28 m  S 58 m
-      A30      T       N 30 m  N 56 m
-      A32      T       N 32 m  N 54 m
-      A34      T       N 34 m  N 52 m
-      A36      T       N 36 m  N 50 m
-      A38      T       N 38 m  N 48 m
-      A40      T       N 40 m  N 46 m
-      A42      T       N 42 m  N 44 m
-      A44      T       N 44 m  N 42 m
-      A46      T       N 46 m  N 40 m
-      A48      T       N 48 m  N 38 m
-      A50      T       N 50 m  N 36 m
-      A52      T       N 52 m  N 34 m
-      A54      T       N 54 m  N 32 m
-      A56      T       N 56 m  N 30 m
-      A58      T       N 58 m  N 28 m
-      A60      T       N 60 m  N 26 m
-      FM       T       S 58 m  N 24 m
-      New      T       -       N 22 m
-
-      Load in N·m         Today  Old rule
-      From 0° at 35 m/s  473607    454699
-      Worst              473607    454699
-
-      Today's arrangement breaks no rule.
-
-      The old rule's arrangement, which is only for comparison, breaks these rules:
-        A24 points the wrong way.
-        A28 points the wrong way.
-        A46 is below its lowest useful height.
-        A48 is below its lowest useful height.
-        A50 is below its lowest useful height.
-        A52 is below its lowest useful height.
-        A54 is below its lowest useful height.
-        A56 is below its lowest useful height.
-        A58 is below its lowest useful height.
-        A60 is below its lowest useful height.
-        A60 and FM overlap on their face.
-        New is below its lowest useful height.
-        FM and New overlap on their face.
-
-      """
-  })
-}
-
-// Returns a site with these faces, and a new antenna of each name.
-fn faces_json(faces: Str, names: [Str]) -> Text {
-  antenna = `
-    {"name": "NAME", "tenant": "T", "length_m": 2, "width_m": 0.5, "depth_m": 0.2,
-     "lowest_height_m": 0}
-    `
-  antennas = names.map(name => antenna.replace("NAME", name)).join(", ")
-  `{"load_limit_nm": 1000000, "winds": [{"from_deg": 0, "speed_ms": 35}], `
-    + "\"faces\": [{faces}], \"antennas\": [{antennas}]}"
-}
-
 test "two faces with one bearing exit with 2" with scenarios {
   faces = `
     {"name": "N", "bearing_deg": 0, "mounts_m": [30]},
@@ -892,41 +477,4 @@ test "the first antenna that could move with an unlisted tenant is named" with s
       }
     },
   )
-}
-
-test "a tenant whose antennas are fixed or new needn't be listed" with scenarios {
-  site = ipe_with_tenants(`{"name": "Rádio Ipê", "outage_cost": 5000}`)
-    .replace("236000", "270000")
-    .replace(`"move_cost": 2000`, `"move_cost": 2000, "fixed": true`)
-  with_site(site, () => {
-    run = run_command("--cheapest site.json")
-    expect run.exit_code == 0 and run.stderr == ""
-    expect run.stdout == """
-      There is room. The proposed arrangement's worst load is 249783 N·m, within the limit of 270000 N·m.
-      No arrangement within the limit is cheaper.
-
-      Antenna     Tenant       Today   Old rule  Proposed
-      TV (fixed)  TV Serra     N 60 m  N 60 m    N 60 m
-      FM          Rádio Ipê    N 48 m  N 54 m    N 48 m
-      Link        RÁDIO IPÊ    N 36 m  N 48 m    N 18 m
-      Cell        Sabiá Móvel  -       N 42 m    N 24 m
-
-      Load in N·m         Today  Old rule  Proposed
-      From 0° at 40 m/s  251194    308348    249783
-      Worst              251194    308348    249783
-
-      Moves (take down all that move before putting any up):
-        Move Link from N 36 m to N 18 m.
-        Install Cell at N 24 m.
-
-      Cost of the moves: 6500
-        RÁDIO IPÊ: 6500 (outage 5000, Link 1500)
-
-      Today's arrangement breaks no rule.
-
-      The old rule's arrangement, which is only for comparison, breaks these rules:
-        Its worst load is 38348 N·m over the limit.
-
-      """
-  })
 }

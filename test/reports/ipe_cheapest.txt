@@ -1,0 +1,26 @@
+There is room. The proposed arrangement's worst load is 224381 N·m, within the limit of 236000 N·m.
+No arrangement within the limit is cheaper.
+
+Antenna  Tenant       Today   Old rule  Proposed
+TV       TV Serra     N 60 m  N 60 m    N 60 m
+FM       Rádio Ipê    N 48 m  N 54 m    N 30 m
+Link     RÁDIO IPÊ    N 36 m  N 48 m    N 18 m
+Cell     Sabiá Móvel  -       N 42 m    N 24 m
+
+Load in N·m         Today  Old rule  Proposed
+From 0° at 40 m/s  251194    308348    224381
+Worst              251194    308348    224381
+
+Moves (take down all that move before putting any up):
+  Move FM from N 48 m to N 30 m.
+  Move Link from N 36 m to N 18 m.
+  Install Cell at N 24 m.
+
+Cost of the moves: 9500
+  Rádio Ipê: 9500 (outage 5000, FM 3000, Link 1500)
+
+Today's arrangement breaks these rules:
+  Its worst load is 15194 N·m over the limit.
+
+The old rule's arrangement, which is only for comparison, breaks these rules:
+  Its worst load is 72348 N·m over the limit.
