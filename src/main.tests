@@ -51,6 +51,25 @@ test "an empty mast needs no moves" with scenarios {
   expect run.exit_code == 0 and run.stdout.contains("No moves are needed.")
 }
 
+// The dish needs all of its 10.1° across north, and the lower mount is just high enough.
+test "lengths, bearings and speeds keep all their decimals" with scenarios {
+  site = `
+    {"load_limit_nm": 60000,
+    "winds": [{"from_deg": 22.5, "speed_ms": 33.25}],
+    "faces": [{"name": "N", "bearing_deg": 359.9, "mounts_m": [20.125, 30.5]}],
+    "antennas": [
+      {"name": "Dish", "tenant": "Rádio Ipê", "length_m": 1.2, "width_m": 1.2, "depth_m": 0.5,
+       "lowest_height_m": 20.125, "points": {"bearing_deg": 10, "within_deg": 10.1},
+       "today": {"face": "N", "height_m": 30.5}},
+      {"name": "Whip", "tenant": "Defesa Civil", "length_m": 2, "width_m": 0.05, "depth_m": 0.05,
+       "lowest_height_m": 0, "today": {"face": "N", "height_m": 20.125}}]}
+    `
+  run = run_on(site)
+  expect paragraph(run, "Moves")[1] == "  Move Dish from N 30.5 m to N 20.125 m."
+  expect paragraph(run, "Load")[1].starts_with("From 22.5° at 33.25 m/s")
+  expect run == saved("finest_decimals")
+}
+
 // The load limit.
 
 test "the lightest arrangement is offered when it meets the limit exactly" with scenarios {
@@ -94,6 +113,57 @@ test "an antenna that no mount suits is named" with scenarios {
     "TV is fixed to a mount that's too low or points the wrong way.",
     "Cell-2 has no mount that's high enough and points the right way.",
   ]
+}
+
+test "with no suitable mounts, the old rule's arrangement is still shown" with scenarios {
+  site = `
+    {"load_limit_nm": 500000,
+    "winds": [{"from_deg": 0, "speed_ms": 35}],
+    "faces": [
+      {"name": "N", "bearing_deg": 0, "mounts_m": [30, 40]},
+      {"name": "S", "bearing_deg": 180, "mounts_m": [30, 50]}],
+    "antennas": [
+      {"name": "TV", "tenant": "TV Serra", "length_m": 2, "width_m": 1, "depth_m": 0.2,
+       "lowest_height_m": 45, "fixed": true, "today": {"face": "N", "height_m": 40}},
+      {"name": "Cell", "tenant": "Sabiá Móvel", "length_m": 2, "width_m": 0.35, "depth_m": 0.2,
+       "lowest_height_m": 45, "points": {"bearing_deg": 350, "within_deg": 30}}]}
+    `
+  run = run_on(site)
+  expect paragraph(run, "The old rule's")[1..]
+    == ["  TV is below its lowest useful height.", "  Cell points the wrong way."]
+  expect run == saved("no_suitable_mounts", exit_code: 1)
+}
+
+test "an offer mends each rule that's broken today, even if it's heavier" with scenarios {
+  site = `
+    {"load_limit_nm": 200000,
+    "winds": [{"from_deg": 0, "speed_ms": 35}, {"from_deg": 90, "speed_ms": 35}],
+    "faces": [
+      {"name": "N", "bearing_deg": 0, "mounts_m": [20, 21, 26, 27, 32]},
+      {"name": "E", "bearing_deg": 90, "mounts_m": [20]}],
+    "antennas": [
+      {"name": "FM", "tenant": "Rádio Ipê", "length_m": 3, "width_m": 0.6, "depth_m": 0.2,
+       "lowest_height_m": 20, "fixed": true, "today": {"face": "N", "height_m": 20}},
+      {"name": "Cell", "tenant": "Sabiá Móvel", "length_m": 2, "width_m": 0.35, "depth_m": 0.2,
+       "lowest_height_m": 25, "today": {"face": "N", "height_m": 21}},
+      {"name": "Link", "tenant": "Rádio Ipê", "length_m": 1, "width_m": 1, "depth_m": 0.2,
+       "lowest_height_m": 0, "points": {"bearing_deg": 0, "within_deg": 45},
+       "today": {"face": "E", "height_m": 20}}],
+    "separations": [
+      {"between": ["FM", "Cell"], "distance_m": 3},
+      {"between": ["Cell", "FM"], "distance_m": 12}]}
+    `
+  run = run_on(site)
+  expect paragraph(run, "Today's")[1..] == [
+    "  Cell is below its lowest useful height.",
+    "  FM and Cell overlap on their face.",
+    "  FM and Cell are closer than their required separation.",
+    "  Link points the wrong way.",
+  ]
+
+  // Of the pair's two separations, the 12 m counts.
+  expect paragraph(run, "Moves")[1] == "  Move Cell from N 21 m to N 32 m."
+  expect run == saved("broken_today")
 }
 
 // A Python module that fails.

@@ -31,6 +31,25 @@ test "the cheapest way to clear the top of a full face is found" with scenarios 
   expect run == saved("top_filled_cheapest")
 }
 
+test "with more antennas than mounts, there's no room at any cost" with scenarios {
+  site = `
+    {"load_limit_nm": 500000,
+    "winds": [{"from_deg": 0, "speed_ms": 35}],
+    "faces": [{"name": "N", "bearing_deg": 0, "mounts_m": [30, 40]}],
+    "antennas": [
+      {"name": "FM", "tenant": "Rádio Ipê", "length_m": 2.4, "width_m": 0.5, "depth_m": 0.2,
+       "lowest_height_m": 0, "today": {"face": "N", "height_m": 30}},
+      {"name": "Pager", "tenant": "Defesa Civil", "length_m": 1, "width_m": 0.5, "depth_m": 0.2,
+       "lowest_height_m": 0, "today": {"face": "N", "height_m": 40}},
+      {"name": "Cell", "tenant": "Sabiá Móvel", "length_m": 2, "width_m": 0.35, "depth_m": 0.2,
+       "lowest_height_m": 0}]}
+    `
+  run = run_on(site, "--cheapest")
+  expect paragraph(run, "There is no room")[1] == "None was found that keeps the placement rules."
+  expect paragraph(run, "The old rule's")[1..] == ["  Cell has no mount."]
+  expect run == saved("too_few_mounts", exit_code: 1)
+}
+
 // A budget.
 
 test "a budget buys the lightest arrangement that it covers" with scenarios {
@@ -51,6 +70,25 @@ test "a budget may be met exactly, and be as great as a million million" with sc
     "  TV Serra: 10000 (outage 8000, TV 2000)",
     "  Rádio Ipê: 9500 (outage 5000, FM 3000, Link 1500)",
   ]
+}
+
+// Moving both antennas down would be as light and as cheap.
+test "a budget of 0 buys free moves, and no more of them than it needs" with scenarios {
+  site = `
+    {"load_limit_nm": 100000,
+    "winds": [{"from_deg": 0, "speed_ms": 35}],
+    "faces": [{"name": "N", "bearing_deg": 0, "mounts_m": [20, 30, 40]}],
+    "antennas": [
+      {"name": "A", "tenant": "Rádio Ipê", "length_m": 1, "width_m": 0.5, "depth_m": 0.2,
+       "lowest_height_m": 20, "move_cost": 0, "today": {"face": "N", "height_m": 40}},
+      {"name": "B", "tenant": "Defesa Civil", "length_m": 1, "width_m": 0.5, "depth_m": 0.2,
+       "lowest_height_m": 20, "move_cost": 0, "today": {"face": "N", "height_m": 30}}],
+    "tenants": []}
+    `
+  run = run_on(site, "--budget 0")
+  expect paragraph(run, "Moves")[1..] == ["  Move A from N 40 m to N 20 m."]
+  expect paragraph(run, "Cost") == ["Cost of the moves: 0", "  Rádio Ipê: 0 (outage 0, A 0)"]
+  expect run == saved("free_move")
 }
 
 test "a budget that's one short is told what it would need" with scenarios {

@@ -106,9 +106,10 @@ test "the limit that --kn says is needed is enough, though the nearest tenth isn
 
 test "--kn doesn't say that a limit is both too low and enough" with scenarios {
   run = run_on(serra_json.replace("290000", "270765"), "--kn")
-  expect run.exit_code == 1
-    and paragraph(run, "There is no room") == [
-      "There is no room. No arrangement keeps the placement rules and the limit of 270.7 kN·m.",
-      "The lightest one found that keeps the placement rules would need a limit of 270.8 kN·m.",
-    ]
+  expect paragraph(run, "There is no room") == [
+    "There is no room. No arrangement keeps the placement rules and the limit of 270.7 kN·m.",
+    "The lightest one found that keeps the placement rules would need a limit of 270.8 kN·m.",
+  ]
+
+  expect run == saved("kn_serra_just_over", exit_code: 1)
 }

@@ -16,6 +16,11 @@ test "a budget that's out of range, or given with --cheapest, exits with 2" with
   expect run.exit_code == 2 and run.stdout == "" and run.stderr.contains("--budget")
 }
 
+test "--cheapest is refused even with a budget that would cover it" with scenarios {
+  run = run_on(ipe_json, "--cheapest --budget 9500")
+  expect run.exit_code == 2 and run.stdout == "" and run.stderr.contains("not both")
+}
+
 test "a missing or invalid site exits with 2" with scenarios {
   with_site(serra_json.replace("Pager", "FM"), () => {
     expect run_command("x")
@@ -46,6 +51,11 @@ test "two faces with one bearing exit with 2, even if their heights differ" with
 }
 
 // Tenants and costs.
+
+test "a new antenna with a move_cost exits with 2, even if that's 0" with scenarios {
+  site = ipe_json.replace(`"name": "Cell"`, `"name": "Cell", "move_cost": 0`)
+  expect run_on(site) == refusal("Cell is new, so it can't have a move_cost")
+}
 
 test "a listed tenant with no antenna exits with 2" with scenarios {
   site = ipe_json.replace(`"name": "TV Serra"`, `"name": "TV Sierra"`)
