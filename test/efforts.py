@@ -3,7 +3,8 @@
 import json
 import os
 
-from expected import Mast, run
+from expected import Mast
+from program import ask
 
 
 def roomy_site(antenna_count):
@@ -19,14 +20,6 @@ def roomy_site(antenna_count):
     }
 
 
-def offered_load(site, *options):
-    code, report = run(site, *options)
-    assert code == 0, (options, report.splitlines()[:2])
-    mast = Mast(site)
-    _, offer = mast.check_report(code, report, has_cost="--cheapest" in options or "--budget" in options)
-    return max(mast.loads(offer))
-
-
 def old_load(site):
     mast = Mast(site)
     return max(mast.loads(mast.old_arrangement()))
@@ -34,17 +27,17 @@ def old_load(site):
 
 site = roomy_site(120)
 for options in [[], ["--cheapest"], ["--budget", "0"]]:
-    assert offered_load(site, "--effort", "1", *options) <= old_load(site)
+    assert ask(site, "--effort", "1", *options).load <= old_load(site)
 
 # If the old rule's arrangement breaks only the limit, then one was found.
-code, report = run({**site, "load_limit_nm": old_load(site) - 1}, "--effort", "1")
-assert code == 3 and report.splitlines()[1].endswith(f"would need a limit of {old_load(site)} N·m."), report.splitlines()[:2]
+headline = ask({**site, "load_limit_nm": old_load(site) - 1}, "--effort", "1", code=3).headline
+assert headline[1].endswith(f"would need a limit of {old_load(site)} N·m."), headline
 
 site = roomy_site(250)
-assert offered_load(site) <= old_load(site)
+assert ask(site).load <= old_load(site)
 
 # The least effort finds room on this mast, with none to spare.
 with open(os.path.join(os.path.dirname(__file__), "crowded.json")) as file:
     site = json.load(file)
-loads = [offered_load(site, "--effort", str(effort)) for effort in [1, 2, 3, 5, 10, 20]]
+loads = [ask(site, "--effort", str(effort)).load for effort in [1, 2, 3, 5, 10, 20]]
 assert loads == sorted(loads, reverse=True), loads

@@ -7,7 +7,6 @@ import json
 import math
 import os
 import re
-import subprocess
 import sys
 import unicodedata
 from decimal import ROUND_DOWN, ROUND_HALF_UP, ROUND_UP, Decimal
@@ -15,14 +14,6 @@ from decimal import ROUND_DOWN, ROUND_HALF_UP, ROUND_UP, Decimal
 sys.dont_write_bytecode = True
 sys.path.append(os.path.join(os.path.dirname(__file__), "..", "legacy"))
 import mast_calc
-
-
-def run(site, *options):
-    with open("site.json", "w") as file:
-        json.dump(site, file)
-    done = subprocess.run([os.environ["PROGRAM"], *options, "site.json"], capture_output=True, encoding="utf-8")
-    assert done.stderr == "", done.stderr
-    return done.returncode, done.stdout
 
 
 def number(value):
@@ -61,14 +52,6 @@ def in_kilonewton_metres(report):
     first, *widths = [max(map(len, column)) for column in zip(*rows)]
     loads = "\n".join("  ".join([title.ljust(first), *map(str.rjust, row, widths)]) for title, *row in rows)
     return "\n\n".join([headline, mounts, loads, *rest])
-
-
-def run_in_both_units(site, *options):
-    """Like `run`, but also checks that --kn changes the figures and nothing else."""
-    code, report = run(site, *options)
-    with_kn = run(site, "--kn", *options)
-    assert with_kn == (code, in_kilonewton_metres(report)), (with_kn, report)
-    return code, report
 
 
 class Mast:

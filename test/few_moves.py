@@ -6,7 +6,8 @@ Each mast is made from an arrangement that keeps every rule, by undoing two move
 import itertools
 import random
 
-from expected import Mast, run
+from expected import Mast
+from program import ask
 
 
 def built_site(rng, face_count, levels, is_uniform):
@@ -76,17 +77,12 @@ def in_the_way(site):
     return with_today(site, today)
 
 
-def offer_for(site, *options):
-    code, report = run(site, *options)
-    assert code == 0, report.splitlines()[:2]
-    headline, offer = Mast(site).check_report(code, report, has_cost=True)
-    return headline[1], Mast(site).cost(offer)
-
-
 for seed, (spoil, shape) in enumerate(itertools.product([too_heavy, in_the_way], [(3, 22, False), (4, 30, False), (3, 30, True)])):
     site = spoil(built_site(random.Random(seed), *shape))
-    assert offer_for(site, "--cheapest") == ("No arrangement within the limit is cheaper.", 2), seed
-    assert offer_for(site, "--budget", "2") == ("No arrangement within the budget of 2 is lighter.", 2), seed
+    cheapest = ask(site, "--cheapest")
+    assert (cheapest.headline[1], cheapest.cost) == ("No arrangement within the limit is cheaper.", 2), seed
+    within_two = ask(site, "--budget", "2")
+    assert (within_two.headline[1], within_two.cost) == ("No arrangement within the budget of 2 is lighter.", 2), seed
 
-    code, report = run(site, "--budget", "1", "--effort", "1")
-    assert code == 5 and report.splitlines()[1].endswith("a budget of 2."), (seed, report.splitlines()[:2])
+    headline = ask(site, "--budget", "1", "--effort", "1", code=5).headline
+    assert headline[1].endswith("a budget of 2."), (seed, headline)

@@ -1,14 +1,13 @@
 #!/usr/bin/env python3
 """Runs the built program, $PROGRAM, on masts as large as real ones get.
 
-It reads the printed report back, and checks it by its own arithmetic.
+`ask` checks each report's tables, moves and broken rules, and that its offer keeps every rule.
 """
-import itertools
 import math
 import random
 import re
 
-import expected
+from program import ask
 
 
 def make_site(antenna_count, levels):
@@ -44,110 +43,6 @@ def make_site(antenna_count, levels):
     }
 
 
-def run(site, *options, also_kn=False):
-    """Returns the exit code and the report, whose tables and broken rules have been checked."""
-    code, report = (expected.run_in_both_units if also_kn else expected.run)(site, *options)
-    expected.Mast(site).check_report(code, report, has_cost="--cheapest" in options or "--budget" in options)
-    return code, report
-
-
-def load_in(wind, antenna, bearing, height):
-    angle = math.radians(wind["from_deg"] - bearing)
-    across = antenna["width_m"] * abs(math.cos(angle)) + antenna["depth_m"] * abs(math.sin(angle))
-    return 0.735 * wind["speed_ms"] ** 2 * antenna["length_m"] * across * height
-
-
-def check_offer(site, report):
-    """Checks the proposed mounts, their loads and the moves, and returns the worst load."""
-    antennas = {antenna["name"]: antenna for antenna in site["antennas"]}
-    faces = {face["name"]: face for face in site["faces"]}
-    places = {name: (face, int(height)) for name, face, height in re.findall(r"^(A\d+) .* (F\d) (\d+) m$", report, re.M)}
-    assert places.keys() == antennas.keys() and len(set(places.values())) == len(places)
-
-    moves = []
-    for name, (face, height) in places.items():
-        antenna = antennas[name]
-        assert height in faces[face]["mounts_m"] and height >= antenna["lowest_height_m"]
-        if points := antenna.get("points"):
-            assert abs((faces[face]["bearing_deg"] - points["bearing_deg"] + 180) % 360 - 180) <= points["within_deg"]
-        today = antenna.get("today")
-        if today is None:
-            moves.append(f"Install {name} at {face} {height} m.")
-        elif (today["face"], today["height_m"]) != (face, height):
-            assert "fixed" not in antenna
-            moves.append(f"Move {name} from {today['face']} {today['height_m']} m to {face} {height} m.")
-    assert moves == re.findall(r"^  ((?:Move|Install) .*)$", report, re.M)
-
-    for a, b in itertools.combinations(places, 2):
-        if places[a][0] == places[b][0]:
-            assert abs(places[a][1] - places[b][1]) >= (antennas[a]["length_m"] + antennas[b]["length_m"]) / 2
-    for separation in site["separations"]:
-        a, b = separation["between"]
-        assert abs(places[a][1] - places[b][1]) >= separation["distance_m"]
-
-    printed = [int(load) for load in re.findall(r"^From .* (\d+)$", report, re.M)]
-    for wind, load in zip(site["winds"], printed, strict=True):
-        exact = sum(load_in(wind, antennas[name], faces[face]["bearing_deg"], height) for name, (face, height) in places.items())
-        assert exact <= load <= exact + len(places), "each antenna's load is rounded up"
-        assert load <= site["load_limit_nm"]
-    return max(printed)
-
-
-def check_once_built(site, report, worst):
-    """Carries out the offer, and asks again. There's still room, at no greater load."""
-    _, offer = expected.Mast(site).check_report(0, report)
-    built = [
-        {**antenna, "today": {"face": face, "height_m": height}}
-        for antenna, (face, height) in zip(site["antennas"], offer.values(), strict=True)
-    ]
-    all_but_one_built = site["antennas"][:1] + built[1:]
-    for antennas in [built, all_but_one_built]:
-        code, report = run({**site, "antennas": antennas, "load_limit_nm": worst})
-        assert code == 0, report.splitlines()[:2]
-
-    # It costs nothing to install a fifth of them again.
-    antennas = [old if "today" not in old else new for old, new in zip(site["antennas"], built, strict=True)]
-    code, report = run({**site, "antennas": antennas}, "--cheapest")
-    assert code == 0 and "Cost of the moves: 0\n" in report, report.splitlines()[:2]
-
-
-for antenna_count, levels in [(40, 25), (200, 140)]:
-    site = make_site(antenna_count, levels)
-    code, report = run(site, also_kn=True)
-    assert code == 0, report
-    worst = check_offer(site, report)
-    check_once_built(site, report, worst)
-
-    # A limit that's far too low is ruled out, even where the best arrangement isn't known.
-    code, report = run({**site, "load_limit_nm": worst * 3 // 4})
-    assert code == 1 and "Proposed" not in report, report
-
-# On the larger mast, the search can't settle a limit that's just below the best that it finds.
-code, report = run({**site, "load_limit_nm": worst - 1})
-assert code == 3 and report.startswith("Undecided.") and "Proposed" not in report, report
-
-# Nor can it get as far as that best with a tenth of the effort.
-code, report = run({**site, "load_limit_nm": worst}, "--effort", "1", also_kn=True)
-assert code == 3, report.splitlines()[:2]
-
-# At that limit it finds room, but can't settle what that has to cost. The budget it names is enough.
-site["load_limit_nm"] = worst
-code, report = run(site, "--budget", "140")
-needed = re.fullmatch(r"The cheapest one found would need a budget of (\d+)\.", report.splitlines()[1])
-assert code == 3 and report.startswith("Undecided.") and needed, report.splitlines()[:2]
-code, report = run(site, "--budget", needed[1])
-assert code == 0 and report.splitlines()[1].endswith("may find a better one."), report.splitlines()[:2]
-
-# Two new antennas need 30 m between them, and the mounts span only 28 m.
-site = make_site(12, 15)
-site["antennas"] += [
-    {"name": name, "tenant": "t", "length_m": 1, "width_m": 0.3, "depth_m": 0.2, "lowest_height_m": 0} for name in ["Tx", "Rx"]
-]
-site["separations"].append({"between": ["Tx", "Rx"], "distance_m": 30})
-code, report = run(site)
-assert code == 1, report.splitlines()[:2]
-
-
 def crowded_site(antenna_count, face_count, levels):
     """There's a mount every metre, so a face holds a 2 m antenna on every other one."""
     site = make_site(0, 0)
@@ -159,8 +54,98 @@ def crowded_site(antenna_count, face_count, levels):
     return site
 
 
-# Three faces of six mounts hold nine, and four of 25 hold 52.
-code, report = run(crowded_site(10, 3, 6))
-assert code == 1, report.splitlines()[:2]
-code, report = run(crowded_site(50, 4, 25))
-assert code == 0, report.splitlines()[:2]
+def with_limit(site, load_limit):
+    return {**site, "load_limit_nm": load_limit}
+
+
+def load_in(wind, antenna, bearing, height):
+    angle = math.radians(wind["from_deg"] - bearing)
+    across = antenna["width_m"] * abs(math.cos(angle)) + antenna["depth_m"] * abs(math.sin(angle))
+    return 0.735 * wind["speed_ms"] ** 2 * antenna["length_m"] * across * height
+
+
+def check_loads_by_another_formula(site, answer):
+    """The printed loads match those of `Mast`, which come from mast_calc. `load_in` doesn't."""
+    mast = answer.mast
+    for wind, load in zip(site["winds"], mast.loads(answer.offer), strict=True):
+        places = zip(site["antennas"], answer.offer.values(), strict=True)
+        exact = sum(load_in(wind, antenna, mast.bearings[face], height) for antenna, (face, height) in places)
+        assert exact <= load <= exact + len(answer.offer), "each antenna's load is rounded up"
+
+
+def check_once_built(site, answer):
+    """Carries out the offer, and asks again. There's still room, at no greater load."""
+    built = [
+        {**antenna, "today": {"face": face, "height_m": height}}
+        for antenna, (face, height) in zip(site["antennas"], answer.offer.values(), strict=True)
+    ]
+    all_but_one_built = site["antennas"][:1] + built[1:]
+    for antennas in [built, all_but_one_built]:
+        ask(with_limit({**site, "antennas": antennas}, answer.load))
+
+    # It costs nothing to install a fifth of them again.
+    antennas = [old if "today" not in old else new for old, new in zip(site["antennas"], built, strict=True)]
+    assert ask({**site, "antennas": antennas}, "--cheapest").cost == 0
+
+
+def check_far_too_low_a_limit_is_ruled_out(site, best_load):
+    """That holds even where the best arrangement isn't known."""
+    report = ask(with_limit(site, best_load * 3 // 4), code=1).report
+    assert "Proposed" not in report, report
+
+
+def check_a_limit_just_below_the_best_is_undecided(site, best_load):
+    report = ask(with_limit(site, best_load - 1), code=3).report
+    assert report.startswith("Undecided.") and "Proposed" not in report, report
+
+
+def check_the_least_effort_falls_short_of_the_best(site, best_load):
+    ask(with_limit(site, best_load), "--effort", "1", code=3, also_kn=True)
+
+
+def check_an_unsettled_budget_is_enough(site, best_load):
+    """At this limit the search finds room, but can't settle what that has to cost."""
+    tight = with_limit(site, best_load)
+    headline = ask(tight, "--budget", "140", code=3).headline
+    needed = re.fullmatch(r"The cheapest one found would need a budget of (\d+)\.", headline[1])
+    assert headline[0].startswith("Undecided.") and needed, headline
+    headline = ask(tight, "--budget", needed[1]).headline
+    assert headline[1].endswith("may find a better one."), headline
+
+
+def check_mast_is_placed(site):
+    """Returns the best load that the default effort finds."""
+    answer = ask(site, also_kn=True)
+    check_loads_by_another_formula(site, answer)
+    check_once_built(site, answer)
+    check_far_too_low_a_limit_is_ruled_out(site, answer.load)
+    return answer.load
+
+
+def check_mast_too_large_to_settle(site):
+    best_load = check_mast_is_placed(site)
+    check_a_limit_just_below_the_best_is_undecided(site, best_load)
+    check_the_least_effort_falls_short_of_the_best(site, best_load)
+    check_an_unsettled_budget_is_enough(site, best_load)
+
+
+def check_too_great_a_separation_is_ruled_out():
+    """Two new antennas need 30 m between them, and the mounts span only 28 m."""
+    site = make_site(12, 15)
+    site["antennas"] += [
+        {"name": name, "tenant": "t", "length_m": 1, "width_m": 0.3, "depth_m": 0.2, "lowest_height_m": 0} for name in ["Tx", "Rx"]
+    ]
+    site["separations"].append({"between": ["Tx", "Rx"], "distance_m": 30})
+    ask(site, code=1)
+
+
+def check_full_faces_are_settled():
+    """Three faces of six mounts hold nine, and four of 25 hold 52."""
+    ask(crowded_site(10, 3, 6), code=1)
+    ask(crowded_site(50, 4, 25))
+
+
+check_mast_is_placed(make_site(40, 25))
+check_mast_too_large_to_settle(make_site(200, 140))
+check_too_great_a_separation_is_ruled_out()
+check_full_faces_are_settled()

@@ -6,7 +6,8 @@ and are often a last digit away from breaking a rule.
 """
 import random
 
-from expected import Mast, name_key, run, run_in_both_units
+from expected import Mast, name_key
+from program import run, run_in_both_units
 
 
 def make_site(rng):
