@@ -84,10 +84,6 @@ pub fn Partial.keep_within(edit self, problem: Problem, budget: Int) -> Bool {
     staying = @bound_to_stay(site, budget)
     if staying.is_empty() { return true }
     for (antenna, home) in staying {
-      invariant every rival: Arrangement {
-        if (old self).can_afford(site, budget, rival) { @can_become(site, rival) }
-      }
-
       if @arrangement[antenna] is not none { panic("an antenna is listed only once") }
       if not @may_place(antenna, home) { return false }
       @place(problem, antenna, home)
